@@ -1,0 +1,115 @@
+// When an action is impossible, and why.
+import ./level { Level, Place }
+import ./papers { Holder, Stamp, depends_on }
+import ./person { Cause }
+import ./station { Station }
+import ./tape { Action }
+
+// What would stop this self from doing this now, if anything.
+pub fn obstacle(station: Station, level: Level, who: Int, action: Action) -> Cause? {
+  claim if result is some(cause) { is_true_cause(station, level, who, action, cause) }
+
+  match action {
+    :wait => none
+    _ if station.team[who].is_busy() => :busy
+    :walk(_) => none
+    :join(window) if station.team[who].place != :window(window) => :not_at(window)
+    :join(window) if station.now > level.hours(window).last_entry => :line_closed(window)
+    :join(_) => none
+    :step_up(window, papers) => {
+      if turn_obstacle(station, level, who, window) is some(cause) { return cause }
+      stamp_obstacle(station, who, window, try papers)
+    }
+    :pass(papers, from, to) =>
+      pass_obstacle(station, level, station.team[who].place, papers, from, to)
+  }
+}
+
+fn turn_obstacle(station: Station, level: Level, who: Int, window: Stamp) -> Cause? {
+  mine = station.team[who].ticket(window) else return :not_in_line(window)
+  if mine >= station.now { return :busy }
+  if station.now < level.hours(window).opens { return :not_open(window) }
+  for other, rival in station.team {
+    theirs = rival.ticket(window) else continue
+    if (theirs, other) < (mine, who) { return :behind(other) }
+  }
+
+  none
+}
+
+fn stamp_obstacle(station: Station, who: Int, window: Stamp, tourist: Int) -> Cause? {
+  papers = station.papers[tourist]
+  if papers.holder != :me(who) { return :held_by(papers.holder) }
+  if papers.stamps.has(window) { return :already_has(window) }
+  :lacks(try papers.missing_for(window))
+}
+
+fn pass_obstacle(
+  station: Station,
+  level: Level,
+  here: Place,
+  tourist: Int,
+  from: Holder,
+  to: Holder,
+) -> Cause? {
+  holder = station.papers[tourist].holder
+  if station.is_aboard(level, tourist) { return :boarded }
+  if holder != from { return :held_by(holder) }
+  if reach_obstacle(station, level, here, tourist, from) is some(cause) { return cause }
+  if reach_obstacle(station, level, here, tourist, to) is some(cause) { return cause }
+  :me(receiver) = to else return none
+  :hands_full(receiver, try station.carried_by(receiver))
+}
+
+fn reach_obstacle(
+  station: Station,
+  level: Level,
+  here: Place,
+  tourist: Int,
+  party: Holder,
+) -> Cause? {
+  match party {
+    :owner if here == :tourist(tourist) and station.now >= level.tourists[tourist].arrives => none
+    :me(who) if station.team[who].activity is :served(_, _, _) => :at_counter(who)
+    :me(who) if station.team[who].reachable_at(station.now) == here => none
+    else => :absent(party)
+  }
+}
+
+// A flag never misleads: what it says is so, and has to do with the action that it's on.
+spec fn is_true_cause(
+  station: Station,
+  level: Level,
+  who: Int,
+  action: Action,
+  cause: Cause,
+) -> Bool {
+  (now, team, papers, actor) = (station.now, station.team, station.papers, station.team[who])
+  match (action, cause) {
+    (:wait, _) => false
+    (_, :busy) => actor.is_busy() or (actor.activity is :queuing(_, joined) and joined >= now)
+    (:join(window), :not_at(named)) => named == window and actor.place != :window(window)
+    (:join(window), :line_closed(named)) => named == window and level.hours(window).last_entry < now
+    (:step_up(window, _), :not_in_line(named)) => named == window and actor.ticket(window) is none
+    (:step_up(window, _), :not_open(named)) => named == window and now < level.hours(window).opens
+    (:step_up(window, _), :behind(other)) => other != who
+      and team[other].ticket(window) is some(theirs)
+      and actor.ticket(window) is some(mine)
+      and theirs <= mine
+    (:step_up(_, some(i)), :held_by(holder)) => papers[i].holder == holder and holder != :me(who)
+    (:step_up(window, some(i)), :already_has(stamp)) =>
+      stamp == window and papers[i].stamps.has(stamp)
+    (:step_up(window, some(i)), :lacks(stamp)) =>
+      depends_on(window, stamp) and not papers[i].stamps.has(stamp)
+    (:pass(i, _, _), :boarded) => station.is_aboard(level, i)
+    (:pass(i, from, _), :held_by(holder)) => papers[i].holder == holder and holder != from
+    (:pass(_, _, to), :hands_full(other, i)) => to == :me(other) and papers[i].holder == to
+    (:pass(i, from, to), :absent(:owner)) => (from is :owner or to is :owner)
+      and (actor.place != :tourist(i) or now < level.tourists[i].arrives)
+    (:pass(_, from, to), :absent(:me(other))) =>
+      (from == :me(other) or to == :me(other)) and team[other].reachable_at(now) != actor.place
+    (:pass(_, from, to), :at_counter(other)) =>
+      (from == :me(other) or to == :me(other)) and team[other].activity is :served(_, _, _)
+    else => false
+  }
+}

@@ -1,0 +1,144 @@
+// The station at one second, what can be done there, and how it moves on to the next second.
+import ./level { Level }
+import ./obstacles { obstacle }
+import ./papers { Holder, Papers, Stamp }
+import ./person { Attempt, Person }
+import ./tape { Action }
+
+pub type Station {
+  pub readonly now: Int,
+  pub readonly team: List<Person>,
+  pub readonly papers: List<Papers>,
+}
+  // Whoever is at a counter came before everyone else in that line, so there's only one of them.
+  claim every who, person in @team {
+    every other, rival in @team { who == other or is_in_turn(person, who, rival, other) }
+  }
+  // Nobody is served in the second in which they join, so a newcomer is always behind them.
+  claim every person in @team {
+    if person.activity is :served(_, joined, _) { joined < @now }
+  }
+  // A self carries one tourist's papers at most.
+  claim every i, a in @papers {
+    every j, b in @papers { i == j or a.holder is :owner or a.holder != b.holder }
+  }
+
+spec fn is_in_turn(person: Person, who: Int, rival: Person, other: Int) -> Bool {
+  :served(window, mine, _) = person.activity else return true
+  theirs = rival.ticket(window) else return true
+  mine < theirs or (mine == theirs and who < other)
+}
+
+pub fn Station.new(level: Level, team_size: Size) -> Station {
+  Station {
+    now: 0,
+    team: List.filled(team_size, Person {}),
+    papers: List.filled(level.tourists.size, Papers()),
+  }
+}
+
+pub fn Station.carried_by(self, who: Int) -> Int? {
+  @papers.find_where(papers => papers.holder == :me(who))
+}
+
+pub fn Station.is_complete(self, level: Level, tourist: Int) -> Bool {
+  level.tourists[tourist].wants.all(stamp => @papers[tourist].stamps.has(stamp))
+}
+
+// Tourists board as soon as they hold their own papers with every stamp that they want.
+pub fn Station.is_aboard(self, level: Level, tourist: Int) -> Bool {
+  @papers[tourist].holder is :owner and @is_complete(level, tourist)
+}
+
+// Those who are in a window's line, from the counter back. Of two who joined in the same second,
+// the earlier self is first.
+pub fn Station.line(self, window: Stamp) -> List<Int> {
+  var tickets = List<(Int, Int)>()
+  for who, person in @team {
+    if person.ticket(window) is some(joined) { tickets.push((joined, who)) }
+  }
+
+  tickets.sorted().map(ticket => ticket.1)
+}
+
+// Does the action exactly as it's given, or else flags it and says why.
+pub fn Station.attempt(edit self, level: Level, who: Int, action: Action) {
+  spec before = old self
+  spec flag = obstacle(before, level, who, action)
+  claim @team[who].latest == Attempt { action, flag }
+  claim if flag is none { was_done(self, who, action) }
+  claim @now == before.now and @team.size == before.team.size and @papers.size == before.papers.size
+
+  // Nothing that one self does can move another, or take it out of its line.
+  claim every other, person in @team { other == who or person == before.team[other] }
+
+  // Papers only change hands by a pass that names their holder, and a pass adds no stamp.
+  claim every tourist, papers in @papers {
+    was = before.papers[tourist]
+    papers.stamps == was.stamps
+      and (papers.holder == was.holder
+        or (flag is none and action == :pass(tourist, was.holder, papers.holder)))
+  }
+
+  cause = obstacle(self, level, who, action)
+  var person = Person { ..@team[who], latest: Attempt { action, flag: cause } }
+  if cause is none {
+    person.begin(level, action, @now)
+    if action is :pass(tourist, _, to) { @papers[tourist].holder = to }
+  } else if not person.is_busy() {
+    // A self who misses its turn steps aside, or it would block the line for the rest of the
+    // minute.
+    person.activity = :standing
+  }
+
+  @team[who] = person
+}
+
+spec fn was_done(station: Station, who: Int, action: Action) -> Bool {
+  person = station.team[who]
+  match action {
+    :wait => true
+    :walk(to) =>
+      person.place == to and person.activity is :walking(_, since, _) and since == station.now
+    :join(window) => person.activity == :queuing(window, station.now)
+    :step_up(window, _) => person.is_served_at(window)
+    :pass(tourist, _, to) => station.papers[tourist].holder == to
+  }
+}
+
+// Moves the clock on a second. Walkers arrive, and clerks who have finished bring down their
+// stamps.
+pub fn Station.advance(edit self) {
+  spec before = old self
+  claim @now == before.now + 1
+    and @team.size == before.team.size
+    and @papers.size == before.papers.size
+  claim every who, person in @team { person.latest == before.team[who].latest }
+
+  // Papers only gain the stamp of the window at which their holder is being served.
+  claim every tourist, papers in @papers {
+    was = before.papers[tourist]
+    papers.holder == was.holder
+      and (papers.stamps == was.stamps
+        or (was.holder is :me(who)
+          and before.team[who].activity is :served(window, _, _)
+          and papers.stamps == was.stamps + [window]))
+  }
+
+  now = @now + 1
+  self = Station {
+    now,
+    team: @team.map(person => person.as_of(now)),
+    papers: @papers.map(papers => after_clerk(papers, @team, now)),
+  }
+}
+
+fn after_clerk(take papers: Papers, team: [Person], now: Int) -> Papers {
+  if papers.holder is :me(who)
+      and team[who].activity is :served(window, _, until)
+      and until <= now {
+    papers.submit(window)
+  }
+
+  papers
+}

@@ -1,0 +1,105 @@
+import ./level { Hours, Tourist }
+import ./person { Cause }
+
+const quiet_day = Level {
+  tourists: [
+    Tourist { name: "Ada", arrives: 0, wants: [:photo] },
+    Tourist { name: "Bruno", arrives: 20, wants: [:photo, :passport] },
+  ],
+  windows: [Hours { window: :visa, opens: 30, last_entry: 10 }],
+}
+
+fn flag_for(edit station: Station, who: Int, action: Action) -> Cause? {
+  station.attempt(quiet_day, who, action)
+  station.team[who].latest.flag
+}
+
+// Does each action in turn, and lets it finish.
+fn carry_out(edit station: Station, who: Int, actions: [Action]) {
+  for action in actions {
+    expect flag_for(edit station, who, action) is none
+    station.advance()
+    while station.team[who].is_busy() { station.advance() }
+  }
+}
+
+fn with_adas_papers() -> Station {
+  var station = Station(quiet_day, 3)
+  carry_out(edit station, 0, [:walk(:tourist(0)), :pass(0, :owner, :me(0))])
+  station
+}
+
+test "a tourist boards once the stamped papers are handed back" {
+  var station = with_adas_papers()
+  carry_out(edit station, 0, [:walk(:window(:photo)), :join(:photo), :step_up(:photo, 0)])
+  expect station.now == 13 and station.papers[0].stamps == [:photo]
+  expect not station.is_aboard(quiet_day, 0)
+  carry_out(edit station, 0, [:walk(:tourist(0)), :pass(0, :me(0), :owner)])
+  expect station.is_aboard(quiet_day, 0)
+  expect flag_for(edit station, 0, :pass(0, :owner, :me(0))) == :boarded
+}
+
+test "a window serves in order of arrival, and a tie goes to the earlier self" {
+  var station = Station(quiet_day, 3)
+  for who in 0..3 { carry_out(edit station, who, [:walk(:window(:photo))]) }
+  carry_out(edit station, 2, [:join(:photo)])
+  station.attempt(quiet_day, 1, :join(:photo))
+  carry_out(edit station, 0, [:join(:photo)])
+  expect station.line(:photo) == [2, 0, 1]
+  expect flag_for(edit station, 2, :step_up(:photo, none)) is none
+  expect flag_for(edit station, 1, :step_up(:photo, none)) == :behind(0)
+  expect flag_for(edit station, 0, :step_up(:photo, none)) == :behind(2)
+  expect station.line(:photo) == [2]
+}
+
+test "a clerk turns away papers that lack an earlier stamp, or already have this one" {
+  var station = with_adas_papers()
+  carry_out(edit station, 0, [:walk(:window(:passport)), :join(:passport)])
+  expect flag_for(edit station, 0, :step_up(:passport, 0)) == :lacks(:photo)
+  carry_out(edit station, 0, [:join(:passport), :step_up(:passport, none)])
+  expect station.papers[0].stamps == []
+  carry_out(edit station, 0, [
+    :walk(:window(:photo)), :join(:photo), :step_up(:photo, none), :join(:photo),
+  ])
+  expect flag_for(edit station, 0, :step_up(:photo, 0)) == :already_has(:photo)
+}
+
+test "a line can be joined up to its last entry, and is served from when the window opens" {
+  var station = Station(quiet_day, 2)
+  expect flag_for(edit station, 0, :join(:visa)) == :not_at(:visa)
+  for who in 0..2 { station.attempt(quiet_day, who, :walk(:window(:visa))) }
+  expect flag_for(edit station, 0, :join(:visa)) == :busy
+  while station.now < 10 { station.advance() }
+  carry_out(edit station, 0, [:join(:visa)])
+  expect flag_for(edit station, 1, :join(:visa)) == :line_closed(:visa)
+  expect flag_for(edit station, 1, :step_up(:visa, none)) == :not_in_line(:visa)
+  while station.now < 29 { station.advance() }
+  expect obstacle(station, quiet_day, 0, :step_up(:visa, none)) == :not_open(:visa)
+  station.advance()
+  expect flag_for(edit station, 0, :step_up(:visa, none)) is none
+}
+
+test "papers only pass from their holder, to free hands that are within reach" {
+  var station = with_adas_papers()
+  expect flag_for(edit station, 0, :pass(0, :me(0), :me(1))) == :absent(:me(1))
+  carry_out(edit station, 1, [:walk(:tourist(0))])
+  expect flag_for(edit station, 1, :pass(0, :owner, :me(1))) == :held_by(:me(0))
+  carry_out(edit station, 1, [:pass(0, :me(0), :me(1)), :walk(:tourist(1))])
+  expect station.carried_by(0) is none and station.carried_by(1) == 0
+  expect flag_for(edit station, 1, :pass(1, :owner, :me(1))) == :absent(:owner)
+  while station.now < 20 { station.advance() }
+  expect flag_for(edit station, 1, :pass(1, :owner, :me(1))) == :hands_full(1, 0)
+}
+
+test "papers can't be taken off the counter, but can be caught as their holder sets off" {
+  var station = with_adas_papers()
+  carry_out(edit station, 1, [:walk(:window(:photo))])
+  carry_out(edit station, 0, [:walk(:window(:photo)), :join(:photo)])
+  station.attempt(quiet_day, 0, :step_up(:photo, 0))
+  expect flag_for(edit station, 1, :pass(0, :me(0), :me(1))) == :at_counter(0)
+  for _ in 0..4 { station.advance() }
+  station.attempt(quiet_day, 0, :walk(:window(:exit)))
+  expect obstacle(station, quiet_day, 1, :pass(0, :me(0), :me(1))) is none
+  station.advance()
+  expect flag_for(edit station, 1, :pass(0, :me(0), :me(1))) == :absent(:me(0))
+}
