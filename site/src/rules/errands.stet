@@ -1,0 +1,148 @@
+// Turns one click into the actions that carry it out. This only proposes a tape: the station has
+// the last word on whether each action on it can be done.
+import ./level { Level, Place, minute }
+import ./obstacles { obstacle }
+import ./papers { Holder, Stamp }
+import ./person { Cause }
+import ./replay { Replay, take_turns }
+import ./station { Station }
+import ./tape { Action, Tape }
+
+pub type Errand = visit(tourist: Int) | queue(window: Stamp) | meet(who: Int)
+
+pub type Refusal = blocked(Action, Cause) | out_of_time | no_handover(who: Int)
+
+// The whole new tape. The errand begins at `starts`, does its `deed` at `acts`, and is over at
+// `ends`.
+pub data Outing { tape: Tape, place: Place, deed: Action, starts: Int, acts: Int, ends: Int }
+
+// Plans an errand for the self `you`, in place of whatever it did from the second `from` on.
+pub fn plan(level: Level, tapes: [Tape], you: Int, from: Int, errand: Errand) -> Outing {
+  var draft = Draft(level, tapes, you, from)
+  match errand {
+    :visit(tourist) => draft.visit(tourist)
+    :queue(window) => draft.queue(window)
+    :meet(other) => draft.meet(other)
+  }
+}
+
+// `free` is the first second after all that has been recorded so far.
+type Draft { level: Level, tapes: List<Tape>, you: Int, replay: Replay, starts: Int, free: Int }
+
+fn Draft.new(level: Level, take tapes: List<Tape>, you: Int, from: Int) -> Draft {
+  tapes[you].actions.truncate(from)
+  replay = Replay(level, tapes)
+  starts = next_free(replay, you, from)
+  Draft { level, tapes, you, replay, starts, free: starts }
+}
+
+fn next_free(replay: Replay, who: Int, from: Int) -> Int {
+  replay.frames.find_where(frame => frame.now >= from and not frame.team[who].is_busy())
+    else fail Refusal.out_of_time
+}
+
+// The station as you find it in this second, once the earlier selves have acted.
+fn Draft.station_at(self, second: Int) -> Station {
+  var station = @replay.frames[second]
+  take_turns(edit station, @level, @tapes[..@you])
+  station
+}
+
+fn Draft.obstacle_at(self, second: Int, action: Action) -> Cause? {
+  obstacle(@station_at(second), @level, @you, action)
+}
+
+fn Draft.first_chance(self, action: Action) -> Int? {
+  for second in @free..minute {
+    if @obstacle_at(second, action) is none { return second }
+  }
+
+  none
+}
+
+fn Draft.record(edit self, second: Int, action: Action) {
+  if second >= minute { fail Refusal.out_of_time }
+  if @obstacle_at(second, action) is some(cause) { fail Refusal.blocked(action, cause) }
+  @tapes[@you].record(second, action)
+  @replay = Replay(@level, @tapes)
+  @free = next_free(@replay, @you, second + 1)
+}
+
+fn Draft.go_to(edit self, place: Place) {
+  if @replay.frames[@free].team[@you].place != place { @record(@free, :walk(place)) }
+}
+
+fn Draft.finish(edit self, second: Int, deed: Action) -> Outing {
+  @record(second, deed)
+  place = @replay.frames[second].team[@you].place
+  Outing { tape: @tapes[@you], place, deed, starts: @starts, acts: second, ends: @free }
+}
+
+// Hands a tourist's papers back, or else collects them, and waits for them if it has to.
+fn Draft.visit(edit self, tourist: Int) -> Outing {
+  @go_to(:tourist(tourist))
+  deed: Action = if @station_at(@free).carried_by(@you) == tourist {
+    :pass(tourist, :me(@you), :owner)
+  } else {
+    :pass(tourist, :owner, :me(@you))
+  }
+
+  // If there's never a chance, trying at once gives the reason.
+  @finish(@first_chance(deed) else @free, deed)
+}
+
+// Joins a line and takes a turn. With empty hands, that holds a place for a later self to use.
+fn Draft.queue(edit self, window: Stamp) -> Outing {
+  @go_to(:window(window))
+  if @station_at(@free).team[@you].ticket(window) is none { @record(@free, :join(window)) }
+  turn = @first_chance(:step_up(window, none)) else fail Refusal.out_of_time
+  @finish(turn, :step_up(window, @station_at(turn).carried_by(@you)))
+}
+
+// Gives your papers to another self, or takes its papers if you have none. That's at the first
+// meeting that suits its own plans, or failing that, at the first there is.
+fn Draft.meet(edit self, other: Int) -> Outing {
+  var meetings = List<Meeting>()
+  for second in @free..minute {
+    if @meeting_at(second, other) is some(meeting) { meetings.push(meeting) }
+  }
+
+  first = meetings.first() else fail Refusal.no_handover(other)
+  chosen = meetings.first_where(meeting => meeting.suits(other, @tapes[other])) else first
+  @go_to(chosen.place)
+  @finish(chosen.second, chosen.deed)
+}
+
+type Meeting { second: Int, place: Place, deed: Action }
+
+fn Draft.meeting_at(self, second: Int, other: Int) -> Meeting? {
+  station = @station_at(second)
+  here = station.team[@you].place
+  place = try station.team[other].reachable_at(second)
+  arrival = if place == here { @free } else { @free + @level.walk_time(here, place) }
+  if place is :door or arrival > second { return none }
+  if station.team[other].activity is :served(_, _, _) { return none }
+
+  deed: Action = match (station.carried_by(@you), station.carried_by(other)) {
+    (some(papers), none) => :pass(papers, :me(@you), :me(other))
+    (none, some(papers)) => :pass(papers, :me(other), :me(@you))
+    else => return none
+  }
+
+  Meeting { second, place, deed }
+}
+
+// A self shouldn't lose papers that it's about to use, or be handed some when it's about to collect
+// others.
+fn Meeting.suits(self, who: Int, tape: Tape) -> Bool {
+  is_receiving = @deed is :pass(_, _, to) and to == :me(who)
+  for second in @second..minute {
+    match tape.at(second) {
+      :step_up(_, _) => return is_receiving
+      :pass(_, from, _) => return is_receiving == (from == :me(who))
+      else => continue
+    }
+  }
+
+  true
+}

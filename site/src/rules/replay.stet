@@ -1,0 +1,89 @@
+// Plays every self's tape together, from the top of the minute until the train leaves.
+import ./level { Level, minute }
+import ./person { Cause }
+import ./station { Station }
+import ./tape { Action, Tape }
+
+pub data Flag { second: Int, who: Int, action: Action, cause: Cause }
+
+// There's a frame for the start of each second, and one more for the train's departure.
+pub type Replay { pub readonly frames: List<Station> }
+  claim @frames.size == minute + 1
+
+pub fn Replay.new(level: Level, tapes: [Tape]) -> Replay {
+  // In every second, every self tries just what's on its tape, whatever the others have done.
+  claim every second in 0..minute { has_played(result.frames[second + 1], tapes, second) }
+
+  var station = Station(level, tapes.size)
+  var frames: List<Station> = [station]
+  for second in 0..minute {
+    invariant station.now == second
+      and station.team.size == tapes.size
+      and frames.size == second + 1
+    invariant every earlier in 0..second { has_played(frames[earlier + 1], tapes, earlier) }
+
+    take_turns(edit station, level, tapes)
+    station.advance()
+    frames.push(station)
+  }
+
+  Replay { frames }
+}
+
+spec fn has_played(station: Station, tapes: [Tape], second: Int) -> Bool {
+  station.now == second + 1
+    and station.team.size == tapes.size
+    and every who in 0..tapes.size { station.team[who].latest.action == tapes[who].at(second) }
+}
+
+// Within a second, the earlier selves act first.
+pub fn take_turns(edit station: Station, level: Level, tapes: [Tape]) {
+  claim station.now == old station.now and station.team.size == old station.team.size
+  claim every who in 0..tapes.size {
+    station.team[who].latest.action == tapes[who].at(station.now)
+  }
+
+  for who, tape in tapes { station.attempt(level, who, tape.at(station.now)) }
+}
+
+// Every action that was impossible, in order of time.
+pub fn Replay.flags(self) -> List<Flag> {
+  var flags = List<Flag>()
+  for frame in @frames {
+    for who, person in frame.team {
+      cause = person.latest.flag else continue
+      flags.push(Flag { second: frame.now - 1, who, action: person.latest.action, cause })
+    }
+  }
+
+  flags
+}
+
+pub fn Replay.boards_at(self, level: Level, tourist: Int) -> Int? {
+  @frames.find_where(frame => frame.is_aboard(level, tourist))
+}
+
+pub fn Replay.is_success(self, level: Level) -> Bool {
+  // A day is never won with somebody left behind, or with a self that couldn't repeat its part.
+  spec papers = @frames[minute].papers
+  spec is_everyone_stamped = every i, tourist in level.tourists {
+    i < papers.size
+      and papers[i].holder is :owner
+      and every stamp in tourist.wants { papers[i].stamps.has(stamp) }
+  }
+
+  spec is_unflagged = every frame in @frames {
+    every person in frame.team { person.latest.flag is none }
+  }
+
+  claim result == (is_everyone_stamped and is_unflagged)
+
+  for tourist in 0..level.tourists.size {
+    invariant tourist <= papers.size
+    invariant every earlier in 0..tourist { @frames[minute].is_aboard(level, earlier) }
+
+    if not @frames[minute].is_aboard(level, tourist) { return false }
+  }
+
+  @frames.all(frame => frame.team.all(person => person.latest.flag is none))
+}
