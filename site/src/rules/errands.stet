@@ -108,7 +108,7 @@ fn Draft.meet(edit self, other: Int) -> Outing {
   }
 
   first = meetings.first() else fail Refusal.no_handover(other)
-  chosen = meetings.first_where(meeting => meeting.suits(other, @tapes[other])) else first
+  chosen = meetings.first_where(meeting => @suits(other, meeting)) else first
   @go_to(chosen.place)
   @finish(chosen.second, chosen.deed)
 }
@@ -132,14 +132,15 @@ fn Draft.meeting_at(self, second: Int, other: Int) -> Meeting? {
   Meeting { second, place, deed }
 }
 
-// A self shouldn't lose papers that it's about to use, or be handed some when it's about to collect
-// others.
-fn Meeting.suits(self, who: Int, tape: Tape) -> Bool {
-  is_receiving = @deed is :pass(_, _, to) and to == :me(who)
-  for second in @second..minute {
-    match tape.at(second) {
-      :step_up(_, _) => return is_receiving
-      :pass(_, from, _) => return is_receiving == (from == :me(who))
+// A self should be handed papers that it's about to have a use for, and relieved of any others.
+fn Draft.suits(self, other: Int, meeting: Meeting) -> Bool {
+  :pass(tourist, _, to) = meeting.deed else return false
+  papers = @replay.frames[meeting.second].papers[tourist]
+  is_receiving = to == :me(other)
+  for second in meeting.second..minute {
+    match @tapes[other].at(second) {
+      :step_up(window, _) => return is_receiving == papers.are_ready_for(window)
+      :pass(_, from, _) => return is_receiving == (from == :me(other))
       else => continue
     }
   }
