@@ -59,7 +59,9 @@ fn person_spot(level: Level, replay: Replay, second: Int, who: Int) -> Point {
     :queuing(window, _) => {
       waiting = station.line(window).filter(other => not station.team[other].is_busy())
       position = waiting.find(who) else panic("whoever is queuing is in the line")
-      middle.moved(0.0, F64(position) * min(50.0, line_length / F64(waiting.size)))
+
+      // The line zigzags, so that a hat doesn't hide the number in front of it.
+      middle.moved(F64(position % 2) * -24.0, F64(position) * line_length / F64(waiting.size))
     }
     else => standing_point(level, person.place, who)
   }

@@ -3,6 +3,8 @@ import ../rules/level { Level, hall_width }
 import ../rules/papers { Stamp }
 import ../rules/replay { Replay }
 import ./booth { Booth }
+import ./effects { FreshStamps, Pennant }
+import ./platform { Crowd, Platform, Train }
 import ./figures { Booklet, Guide }
 import ./layout { hall_height, second_of }
 
@@ -23,9 +25,11 @@ pub view Scene(level: Level, replay: Replay, clock: F64, cast: [Int], you: Int?)
     for window in Stamp.all {
       <Booth level={level} replay={replay} clock={clock} window={window}/>
     }
+    <Platform level={level} replay={replay} clock={clock}/>
     for who in @back_to_front {
       <TeamMember level={level} replay={replay} clock={clock} who={who} you={you}/>
     }
+    <Crowd level={level} replay={replay} clock={clock}/>
     for i, tourist in level.tourists key i {
       if @station.is_aboard(level, i) { continue }
       at = layout.papers_point(level, replay, clock, i)
@@ -33,6 +37,8 @@ pub view Scene(level: Level, replay: Replay, clock: F64, cast: [Int], you: Int?)
         <Booklet tourist={tourist} stamps={@station.papers[i].stamps}/>
       </g>
     }
+    <Train level={level} replay={replay} clock={clock}/>
+    <FreshStamps level={level} replay={replay} clock={clock}/>
   </svg>
 }
 
@@ -54,6 +60,7 @@ view Hall() {
 view TeamMember(level: Level, replay: Replay, clock: F64, who: Int, you: Int?) {
   live at = layout.person_point(level, replay, clock, who)
   live is_moving = layout.person_point(level, replay, clock.floor(), who) != @at
+  live first_flag = replay.flags().first_where(flag => flag.who == who)
 
   <g class="member" data-number={who + 1} transform="translate({@at.x} {@at.y})">
     <Guide
@@ -61,6 +68,7 @@ view TeamMember(level: Level, replay: Replay, clock: F64, who: Int, you: Int?) {
       stride={if @is_moving { layout.stride(clock) } else { 0.0 }}
       is_echo={you is some(player) and player != who}
     />
+    if @first_flag is some(flag) and flag.second <= second_of(clock) { <Pennant/> }
     if you == who {
       <g class="you-marker">
         <path d="M-17-108h34q5 0 5 5v10q0 5-5 5H6l-6 6-6-6h-11q-5 0-5-5v-10q0-5 5-5z"/>

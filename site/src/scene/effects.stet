@@ -1,0 +1,28 @@
+// What's drawn over the hall for a moment: a stamp as it lands, and a flag as it's raised.
+import ../rules/level { Level }
+import ../rules/replay { Replay }
+import ./layout { second_of }
+
+pub view FreshStamps(level: Level, replay: Replay, clock: F64) {
+  live second = second_of(clock)
+
+  for i, papers in replay.frames[@second].papers key i {
+    stamp = papers.stamps.last() else continue
+    if replay.frames[max(0, @second - 2)].papers[i].stamps.has(stamp) { continue }
+    <g class="stamp-{stamp.name}" transform="translate({level.across(:window(stamp)) - 24} 108)">
+      <g class="imprint">
+        <rect x="-56" y="-17" width="112" height="32" rx="5"/>
+        <text y="6">"STAMPED"</text>
+      </g>
+    </g>
+  }
+}
+
+// It's drawn with a self's feet at the origin.
+pub view Pennant() {
+  <g class="pennant">
+    <path class="pole" d="M-22-26V-98"/>
+    <path d="M-22-98h-34l7 13-7 13h34z"/>
+    <text x="-35" y="-78">"!"</text>
+  </g>
+}

@@ -1,0 +1,28 @@
+import ../game/days { Day }
+import ../rules/replay { Replay }
+import ../rules/tape { Tape }
+import ./platform { train_gone }
+import ./scene { Scene }
+
+const speed = 3.0
+
+// Plays a finished minute over and over.
+pub view Playback(day: Day, tapes: List<Tape>, start: F64 = 0.0) {
+  var clock = start
+  live level = day.level()
+  live replay = Replay(@level, tapes)
+  live cast = List.filled_by(tapes.size, who => who).filter(who => not tapes[who].is_blank())
+
+  task play {
+    var last_frame = await Window.next_frame()
+    loop {
+      now = await Window.next_frame()
+
+      // A hidden tab gets no frames, so a long gap counts as a short one.
+      @clock = (@clock + min(now - last_frame, 250.0) / 1000.0 * speed) % train_gone
+      last_frame = now
+    }
+  }
+
+  <Scene level={@level} replay={@replay} clock={@clock} cast={@cast} you={none}/>
+}
