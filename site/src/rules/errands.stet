@@ -32,13 +32,8 @@ type Draft { level: Level, tapes: List<Tape>, you: Int, replay: Replay, starts: 
 fn Draft.new(level: Level, take tapes: List<Tape>, you: Int, from: Int) -> Draft {
   tapes[you].actions.truncate(from)
   replay = Replay(level, tapes)
-  starts = next_free(replay, you, from)
+  starts = replay.next_free(you, from) else fail Refusal.out_of_time
   Draft { level, tapes, you, replay, starts, free: starts }
-}
-
-fn next_free(replay: Replay, who: Int, from: Int) -> Int {
-  replay.frames.find_where(frame => frame.now >= from and not frame.team[who].is_busy())
-    else fail Refusal.out_of_time
 }
 
 // The station as you find it in this second, once the earlier selves have acted.
@@ -65,7 +60,7 @@ fn Draft.record(edit self, second: Int, action: Action) {
   if @obstacle_at(second, action) is some(cause) { fail Refusal.blocked(action, cause) }
   @tapes[@you].record(second, action)
   @replay = Replay(@level, @tapes)
-  @free = next_free(@replay, @you, second + 1)
+  @free = @replay.next_free(@you, second + 1) else fail Refusal.out_of_time
 }
 
 fn Draft.go_to(edit self, place: Place) {

@@ -59,6 +59,11 @@ pub fn Replay.flags(self) -> List<Flag> {
   flags
 }
 
+// The first second, from this one on, at which a self is neither walking nor being served.
+pub fn Replay.next_free(self, who: Int, from: Int) -> Int? {
+  @frames.find_where(frame => frame.now >= from and not frame.team[who].is_busy())
+}
+
 pub fn Replay.boards_at(self, level: Level, tourist: Int) -> Int? {
   @frames.find_where(frame => frame.is_aboard(level, tourist))
 }

@@ -6,9 +6,6 @@ import ./figures { TouristHead, Traveler, look_of }
 import ./layout { platform_y, second_of }
 import ./stamp_mark { StampMark }
 
-// The train is out of sight by this time.
-pub const train_gone = 65.0
-
 pub view Platform(level: Level, replay: Replay, clock: F64) {
   live station = replay.frames[second_of(clock)]
 

@@ -1,7 +1,7 @@
 import ../game/days { Day }
 import ../rules/replay { Replay }
 import ../rules/tape { Tape }
-import ./platform { train_gone }
+import ../game/game { train_gone }
 import ./scene { Scene }
 
 const speed = 3.0

@@ -1,0 +1,186 @@
+// One day's play: the tapes so far, which self you are, and what the clock is doing.
+import extra/undo
+import ../rules/errands { Errand }
+import ../rules/level { Level, minute }
+import ../rules/replay { Replay }
+import ../rules/tape { Tape }
+import ./days { Day }
+
+pub const max_selves = 8
+
+// The clock runs on to this time, while the train pulls out.
+pub const train_gone = 65.0
+
+pub type Phase = paused | running(until: Int) | waiting | departing | rewinding | won
+
+// What Undo brings back.
+type Snapshot { tapes: List<Tape>, you: Int, second: Int }
+
+// There's a tape for every self that could be, and a self whose tape is blank stays out of the
+// hall.
+pub type Game {
+  pub readonly day: Day,
+  pub readonly level: Level,
+  pub readonly tapes: List<Tape>,
+  pub readonly replay: Replay,
+  pub readonly you: Int,
+  pub readonly clock: F64 = 0.0,
+  pub readonly phase: Phase = :paused,
+  history: undo.History<Snapshot>,
+}
+
+pub fn blank_tapes() -> List<Tape> { List.filled(max_selves, Tape {}) }
+
+// Picks up where `you` left off.
+pub fn Game.new(day: Day, take tapes: List<Tape>, you: Int) -> Game {
+  level = day.level()
+  replay = Replay(level, tapes)
+  var game = Game { day, level, tapes, replay, you, history: undo.History<Snapshot>.new() }
+  game.stop_at(game.end_of_your_tape())
+  game
+}
+
+pub fn Game.second(self) -> Int { @clock.floor().to_int_clamped(0, minute) }
+
+pub fn Game.is_solved(self) -> Bool { @replay.is_success(@level) }
+
+pub fn Game.selves_used(self) -> Int { @tapes.count(tape => not tape.is_blank()) }
+
+// The selves who are in the hall.
+pub fn Game.cast(self) -> List<Int> {
+  List.filled_by(@tapes.size, who => who).filter(who => who == @you or not @tapes[who].is_blank())
+}
+
+// Nothing can be changed between minutes, or while the winning errand plays out.
+pub fn Game.takes_orders(self) -> Bool {
+  match @phase {
+    :paused | :waiting => true
+    :running(_) => not @is_solved()
+    :departing | :rewinding | :won => false
+  }
+}
+
+// The second from which a new errand counts. One that's given during another follows it.
+pub fn Game.cue(self) -> Int {
+  if @phase is :running(until) { until } else { @clock.ceil().to_int_clamped(0, minute) }
+}
+
+pub fn Game.send(edit self, errand: Errand) {
+  // Only your own tape is ever recorded on.
+  claim every who, tape in @tapes { who == @you or tape == (old @tapes)[who] }
+  claim if fails { identical(self, old self) }
+
+  if not @takes_orders() { return }
+  outing = errands.plan(@level, @tapes, @you, @cue(), errand)
+  @remember(@cue())
+  @set_your_tape(outing.tape)
+  @phase = :running(outing.ends)
+}
+
+pub fn Game.erase_your_tape(edit self) {
+  claim every who, tape in @tapes { who == @you or tape == (old @tapes)[who] }
+
+  if not @takes_orders() { return }
+  @remember(@cue())
+  @set_your_tape(Tape {})
+  @stop_at(0)
+}
+
+pub fn Game.take_over(edit self, who: Int) {
+  if not @takes_orders() { return }
+  @you = who
+  @stop_at(@second())
+}
+
+pub fn Game.seek(edit self, second: Int) {
+  if @takes_orders() { @stop_at(second.clamp(0, minute)) }
+}
+
+pub fn Game.toggle_clock(edit self) {
+  if @phase is :paused { @phase = :waiting } else { @seek(@second()) }
+}
+
+pub fn Game.end_minute(edit self) {
+  if not @takes_orders() { return }
+  if @is_solved() {
+    @phase = :won
+  } else {
+    @remember(@end_of_your_tape())
+    @phase = :departing
+  }
+}
+
+pub fn Game.start_over(edit self) {
+  @remember(@cue())
+  @restore(Snapshot { tapes: blank_tapes(), you: 0, second: 0 })
+}
+
+// Goes back from the finale to the tapes that won.
+pub fn Game.resume(edit self) { @stop_at(@end_of_your_tape()) }
+
+pub fn Game.can_undo(self) -> Bool { @history.can_undo() }
+
+pub fn Game.undo(edit self) {
+  var snapshot = Snapshot { tapes: @tapes, you: @you, second: @cue() }
+  if @history.undo(edit snapshot) { @restore(snapshot) }
+}
+
+// Moves the clock by this much of the player's own time.
+pub fn Game.advance(edit self, elapsed: F64) {
+  // However often the minute comes round, the recordings stay as they were made.
+  claim @tapes == old @tapes
+
+  @clock += elapsed * @speed()
+  match @phase {
+    :running(until) if @clock >= F64(until) => {
+      @stop_at(until)
+      if until == minute or @is_solved() { @end_minute() }
+    }
+    :waiting if @clock >= F64(minute) => @end_minute()
+    :departing if @clock >= train_gone => @phase = :rewinding
+    :rewinding if @clock <= 0.0 => @begin_again()
+    else => {}
+  }
+}
+
+// How many of the station's seconds pass in one of the player's. Long waits are hurried along.
+fn Game.speed(self) -> F64 {
+  match @phase {
+    :paused | :won => 0.0
+    :running(until) => max(4.5, (F64(until) - @clock) * 0.6)
+    :waiting => 2.0
+    :departing => if @clock < F64(minute) { 24.0 } else { 4.0 }
+    :rewinding => -45.0
+  }
+}
+
+// You come back as a new self, unless you did nothing, or there's no room for another.
+fn Game.begin_again(edit self) {
+  if not @tapes[@you].is_blank() { @you = @tapes.find_where(tape => tape.is_blank()) else @you }
+  @stop_at(0)
+}
+
+fn Game.end_of_your_tape(self) -> Int {
+  @replay.next_free(@you, @tapes[@you].actions.size) else minute
+}
+
+fn Game.stop_at(edit self, second: Int) {
+  @clock = F64(second)
+  @phase = :paused
+}
+
+fn Game.set_your_tape(edit self, take tape: Tape) {
+  @tapes[@you] = tape
+  @replay = Replay(@level, @tapes)
+}
+
+fn Game.remember(edit self, second: Int) {
+  @history.record(Snapshot { tapes: @tapes, you: @you, second })
+}
+
+fn Game.restore(edit self, snapshot: Snapshot) {
+  @tapes = snapshot.tapes
+  @replay = Replay(@level, @tapes)
+  @you = snapshot.you
+  @stop_at(snapshot.second)
+}
