@@ -132,7 +132,10 @@ fn Draft.suits(self, other: Int, meeting: Meeting) -> Bool {
   :pass(tourist, _, to) = meeting.deed else return false
   papers = @replay.frames[meeting.second].papers[tourist]
   is_receiving = to == :me(other)
-  for second in meeting.second..minute {
+
+  // An earlier self has already acted in the second when you meet it.
+  next = if other < @you { meeting.second + 1 } else { meeting.second }
+  for second in next..minute {
     match @tapes[other].at(second) {
       :step_up(window, _) => return is_receiving == papers.are_ready_for(window)
       :pass(_, from, _) => return is_receiving == (from == :me(other))

@@ -50,6 +50,10 @@ pub fn Station.is_aboard(self, level: Level, tourist: Int) -> Bool {
   @papers[tourist].holder is :owner and @is_complete(level, tourist)
 }
 
+pub fn Station.count_aboard(self, level: Level) -> Int {
+  List.filled_by(@papers.size, tourist => tourist).count(tourist => @is_aboard(level, tourist))
+}
+
 // Those who are in a window's line, from the counter back. Of two who joined in the same second,
 // the earlier self is first.
 pub fn Station.line(self, window: Stamp) -> List<Int> {

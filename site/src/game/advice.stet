@@ -1,0 +1,70 @@
+// The line under the hall: what to do next, or what would come of the errand that's pointed at.
+import ../rules/errands { Errand, Outing }
+import ../rules/level { minute }
+import ../rules/replay { Replay }
+import ./game { Game, max_selves }
+import ./words
+
+pub data Forecast { text: Text, is_trouble: Bool, outing: Outing? }
+
+pub fn forecast(game: Game, errand: Errand) -> Forecast {
+  outing = errands.plan(game.level, game.tapes, game.you, game.cue(), errand) catch refusal {
+    return Forecast { text: words.refusal(game.level, refusal), is_trouble: true, outing: none }
+  }
+
+  var text = words.outing(game.level, outing)
+  if is_recording_over(game) { text.add(" That replaces the rest of your minute.") }
+
+  var tapes = copy game.tapes
+  tapes[game.you] = outing.tape
+  known = game.replay.flags()
+  fresh = Replay(game.level, tapes).flags().first_where(flag => not known.has(flag))
+  if fresh is some(flag) { text.add(" But then {words.flag(game.level, flag)}") }
+  Forecast { text, is_trouble: fresh is not none, outing }
+}
+
+fn is_recording_over(game: Game) -> Bool { game.cue() < game.tapes[game.you].actions.size }
+
+pub fn prompt(game: Game) -> Text {
+  if game.phase is :departing { return farewell(game) }
+  if game.phase is :rewinding { return "…and the minute begins again." }
+  if game.is_solved() { return "Everyone catches the train!" }
+  if is_recording_over(game) {
+    return "You're looking at your own past. A new errand replaces all that you did from here on."
+  }
+
+  if game.replay.frames[game.cue()].carried_by(game.you) is some(tourist) {
+    return with_papers(game, tourist)
+  }
+
+  with_free_hands(game)
+}
+
+fn farewell(game: Game) -> Text {
+  aboard = game.replay.frames[minute].count_aboard(game.level)
+  if aboard == game.level.tourists.size { return "Everyone is aboard, but a flag is still up." }
+  "The train leaves with {aboard} of {game.level.tourists.size} aboard…"
+}
+
+fn with_papers(game: Game, tourist: Int) -> Text {
+  owner = game.level.tourists[tourist]
+  papers = game.replay.frames[game.cue()].papers[tourist]
+  next = owner.wants.filter(stamp => papers.are_ready_for(stamp)).map(stamp => stamp.title)
+  if next.is_empty() {
+    return "That's every stamp. Click {owner.name} to hand the papers back."
+  }
+
+  "Click the {next.join(" or ")} window to get {words.papers(game.level, tourist)} stamped."
+}
+
+fn with_free_hands(game: Game) -> Text {
+  if game.selves_used() == 0 {
+    "Click a tourist to collect their papers, or a window to hold a place. The clock waits while you think."
+  } else if game.tapes[game.you].is_blank() {
+    "You're {words.number(game.you)} now. Click a tourist or a window, or an earlier self to pass papers."
+  } else if game.selves_used() == max_selves {
+    "The hall has no room for more of you. Click a number on the timeline to change what that self does."
+  } else {
+    "Your hands are free. Start another errand, or end this minute to bring in another self."
+  }
+}

@@ -1,0 +1,45 @@
+import ./game { blank_tapes }
+
+// No. 1 joins the Photo line at 0:08 with Ada's papers, and you're No. 2 at 0:00.
+fn second_minute() -> Game {
+  var game = Game(:monday, blank_tapes(), 0)
+  game.send(:visit(0))
+  game.send(:queue(:photo))
+  Game(:monday, game.tapes, 1)
+}
+
+test "a forecast says when a harmless errand happens" {
+  seen = forecast(second_minute(), :visit(1))
+  expect seen.text == "You'll collect Bruno's papers at 0:03." and not seen.is_trouble
+}
+
+test "a forecast warns of the first flag that an errand would raise" {
+  seen = forecast(second_minute(), :queue(:photo))
+  expect seen.is_trouble
+  expect seen.text
+    == "You'll hold a place at Photo, for a turn at 0:03. "
+      + "But then No. 1 can't get Ada's papers stamped at Photo: No. 2 is ahead in line."
+}
+
+test "a forecast says why an errand would be refused" {
+  expect forecast(second_minute(), :visit(0)).text
+    == "You can't collect Ada's papers: No. 1 has them."
+}
+
+test "papers are taken from an earlier self once it has finished with them" {
+  expect forecast(second_minute(), :meet(0)).text
+    == "You'll pass Ada's papers from No. 1 to No. 2, beside Photo at 0:18."
+}
+
+test "the prompt leads through a tourist's stamps in order" {
+  var game = Game(:monday, blank_tapes(), 0)
+  game.send(:visit(0))
+  expect prompt(game) == "Click the Photo window to get Ada's papers stamped."
+  game.send(:queue(:photo))
+  expect prompt(game) == "Click the Passport window to get Ada's papers stamped."
+  game.send(:queue(:passport))
+  expect prompt(game) == "That's every stamp. Click Ada to hand the papers back."
+  game.send(:visit(0))
+  game.end_minute()
+  expect prompt(game) == "The train leaves with 1 of 2 aboard…"
+}
