@@ -20,6 +20,28 @@
 
 body { background: var(--night); }
 
+.page {
+  --background: var(--night);
+  --foreground: var(--paper);
+  --card: var(--panel);
+  --popover: var(--panel);
+  --border: var(--rule);
+  --muted: #27454c;
+  --secondary: #2d4d55;
+  --accent: #2d4d55;
+  --muted-foreground: var(--dim);
+  min-height: 100dvh;
+
+  /* The page narrows in a short window, so that the hall and the timeline are both in sight. */
+  padding: 0 max(0.75rem, (100vw - clamp(62rem, 158dvh, 110rem)) / 2) 0.75rem;
+  background: var(--night);
+  color: var(--paper);
+}
+
+.desk { display: grid; grid-template-columns: minmax(0, 1fr) 19rem; gap: 0.75rem; align-items: start; }
+.wide-side, .narrow-side { display: grid; grid-template-columns: minmax(0, 1fr); gap: 0.75rem; }
+.panel { padding: 0.85rem; border: 1px solid var(--rule); border-radius: 14px; background: var(--panel); }
+
 /* Each stamp has one color, wherever it appears. */
 .stamp-photo { --stamp: #7b4fb3; }
 .stamp-health { --stamp: #23804d; }

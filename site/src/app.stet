@@ -1,6 +1,15 @@
-import ./game/solutions { solution }
-import ./scene/playback { Playback }
+import widgets/toasts
+import ./panels/controls { Controls }
+import ./panels/stage { Stage }
+import ./session
 
 view Page() {
-  <main class="dark"><Playback day={:sunday} tapes={solution(:sunday)}/></main>
+  <div class="page dark">
+    <header><h1>"In Line Behind Myself"</h1></header>
+    <main class="desk">
+      <div class="wide-side"><Stage play={session.play}/></div>
+      <div class="narrow-side"><Controls play={session.play}/></div>
+    </main>
+    <toasts.ToastList/>
+  </div>
 }

@@ -1,9 +1,10 @@
-import test_tabs { css, open_tab, wait }
+import test_tabs { css, wait }
+import ./player { click_through, open_game, see_ada_off, settle, text_of }
 
 with test_tabs
 
 test "each window's sign says which stamps it needs" {
-  tab = open_tab("/")
+  tab = open_game()
   expect tab.texts(css(".sign .title"))
     == ["Photo", "Health", "Passport", "Customs", "Visa", "Exit"]
   expect tab.texts(css(".sign .needs")) == [
@@ -16,11 +17,60 @@ test "each window's sign says which stamps it needs" {
   ]
 }
 
-test "as Sunday plays, each tourist goes from the platform to a window of the train" {
-  tab = open_tab("/")
-  tab.set_frame_rate(4)
-  expect tab.count(css(".tourist")) == 8 and tab.count(css(".passenger")) == 0
-  expect tab.texts(css(".due")) == ["0:02", "0:05", "0:09", "0:14", "0:22", "0:28"]
-  wait(20.5s)
-  expect tab.count(css(".tourist")) == 0 and tab.count(css(".passenger")) == 8
+test "the clock waits while you think, and runs while you work" {
+  tab = open_game()
+  wait(2m)
+  expect text_of(tab, ".reading p") == "0:00 | Train leaves in 60 s"
+  click_through(tab, ["Go to Ada", "Wait 1 s", "Queue at Photo"])
+  expect text_of(tab, ".reading p") == "0:19 | Train leaves in 41 s"
+  expect tab.count(css(".booklet .given")) == 1
+    and tab.count(css(".name-tag .given.stamp-photo")) == 1
+}
+
+test "a tourist with every stamp goes from the platform to a window of the train" {
+  tab = open_game()
+  expect tab.count(css(".tourist")) == 2 and text_of(tab, ".booklet") == "A | B"
+  see_ada_off(tab)
+  expect tab.count(css(".tourist")) == 1 and text_of(tab, ".booklet") == "B"
+  expect tab.attribute(css(".passenger"), "transform") == "translate(540 624)"
+}
+
+test "when the minute begins again, your earlier self repeats what you did" {
+  tab = open_game()
+  see_ada_off(tab)
+  click_through(tab, ["End this minute"])
+  expect text_of(tab, ".time") == "0:00" and tab.count(css(".passenger")) == 0
+  expect text_of(tab, ".guide.echo") == "1" and text_of(tab, ".guide:not(.echo)") == "2"
+  tab.click("Run")
+  wait(17s)
+  tab.click("Pause")
+  expect tab.count(css(".passenger")) == 1
+}
+
+test "pointing at an errand says what would come of it, and a refused one takes no time" {
+  tab = open_game()
+  click_through(tab, ["Go to Ada"])
+  tab.hover("Queue at Photo")
+  expect text_of(tab, ".advice") == "You'll get Ada's papers stamped at Photo, from 0:09 to 0:18."
+  click_through(tab, ["Queue at Passport"])
+  expect tab.has_text(css(".toast"), "they need the Photo stamp first.")
+  expect text_of(tab, ".time") == "0:04"
+}
+
+test "a double click doesn't hand the papers straight back" {
+  tab = open_game()
+  tab.double_click("Go to Ada")
+  settle(tab)
+  expect text_of(tab, ".time") == "0:04"
+}
+
+test "Undo takes back an errand, even in the middle of it" {
+  tab = open_game()
+  expect tab.is_disabled("Undo")
+  click_through(tab, ["Go to Ada"])
+  tab.click("Queue at Photo")
+  wait(1s)
+  tab.click("Undo")
+  wait(5s)
+  expect text_of(tab, ".time") == "0:04"
 }

@@ -15,7 +15,7 @@ const entrance_seconds = 4.0
 // For a person, it's the point between their feet.
 pub data Point { x: F64, y: F64 }
 
-fn Point.moved(self, right: F64, down: F64) -> Point { Point { x: @x + right, y: @y + down } }
+pub fn Point.moved(self, right: F64, down: F64) -> Point { Point { x: @x + right, y: @y + down } }
 
 fn Point.toward(self, other: Point, share: F64) -> Point {
   part = share.clamp(0.0, 1.0)
@@ -42,7 +42,7 @@ pub fn standing_point(level: Level, place: Place, who: Int) -> Point {
   match place {
     :door => middle.moved(side * 23.0, row * 26.0)
     :window(_) => middle.moved(side * 62.0, row * 36.0 - 6.0)
-    :tourist(_) => middle.moved(side * 41.0, -26.0 - row * 20.0)
+    :tourist(_) => middle.moved(side * 41.0, -52.0 - row * 14.0)
   }
 }
 
