@@ -31,6 +31,8 @@ pub fn toggle_clock() { @play.toggle_clock() }
 
 pub fn end_minute() { @play.end_minute() }
 
+pub fn take_over(who: Int) { @play.take_over(who) }
+
 pub fn undo() { @play.undo() }
 
 task keep_time {

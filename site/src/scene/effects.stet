@@ -21,8 +21,8 @@ pub view FreshStamps(level: Level, replay: Replay, clock: F64) {
 // It's drawn with a self's feet at the origin.
 pub view Pennant() {
   <g class="pennant">
-    <path class="pole" d="M-22-26V-98"/>
-    <path d="M-22-98h-34l7 13-7 13h34z"/>
-    <text x="-35" y="-78">"!"</text>
+    <path class="pole" d="M-22-26V-108"/>
+    <path d="M-22-108h36l-7 13 7 13h-36z"/>
+    <text x="-8" y="-88">"!"</text>
   </g>
 }

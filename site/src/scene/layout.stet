@@ -6,7 +6,7 @@ import ../rules/replay { Replay }
 pub const hall_height = 670
 pub const platform_y = 522.0
 const counter_y = 256.0
-const line_y = 318.0
+const line_y = 330.0
 const line_length = 125.0
 
 // Tourists come into sight this many seconds before they reach their places.

@@ -1,0 +1,87 @@
+// A lane for each self, under a slider that moves the clock.
+import icons { Icon }
+import ../game/game { Game }
+import ../game/lanes
+import ../game/words
+import ../rules/level { Level, minute }
+import ../rules/replay { Replay }
+import ../scene/stamp_mark { emblem }
+import ../session
+
+fn percent(seconds: F64) -> F64 { min(100.0, seconds * 100.0 / F64(minute)) }
+
+pub view Timeline(play: Game) {
+  <section class="timeline panel" aria-label="Timeline">
+    <div class="numbers">
+      for who in play.cast() {
+        <button
+          class="plain"
+          aria-label="Play as {words.number(who)}"
+          aria-pressed={who == play.you}
+          data-tip={if who == play.you { "This is you" } else { "Take over this self" }}
+          on.click={session.take_over(who)}
+        >
+          {words.number(who)}
+        </button>
+      }
+    </div>
+    <div class="track">
+      <div class="ruler" aria-hidden="true">
+        for second in 0..minute by 10 { <span>{words.time(second)}</span> }
+      </div>
+      for who in play.cast() {
+        <div class="lane" class.yours={who == play.you} data-number={who + 1}>
+          <Lane level={play.level} replay={play.replay} who={who}/>
+          if who == play.you { <Proposal/> }
+        </div>
+      }
+      <input
+        type="range"
+        aria-label="Time"
+        aria-valuetext={words.time(play.second())}
+        min="0"
+        max={minute}
+        value={play.second()}
+        on.input={session.seek(value)}
+      />
+      <div class="playhead" style.left="{percent(play.clock)}%"></div>
+    </div>
+  </section>
+}
+
+view Lane(level: Level, replay: Replay, who: Int) {
+  for stretch in lanes.lane(replay, who) {
+    <div
+      class="stretch"
+      role="img"
+      aria-label={stretch.describe(level)}
+      style.left="{percent(F64(stretch.from))}%"
+      style.width="{percent(F64(stretch.to - stretch.from))}%"
+    >
+      match stretch.doing {
+        :walking => <span class="walking"></span>
+        :queuing(window) => <span class="queuing stamp-{window.name}"></span>
+        :served(window, papers) => <span class="served stamp-{window.name}">
+          <Icon name={emblem(window)}/>
+          if papers is some(tourist) { {words.initial(level.tourists[tourist])} }
+        </span>
+        :passing(action) => <span class="passing">
+          if action is :pass(tourist, _, _) { {words.initial(level.tourists[tourist])} }
+        </span>
+        :flagged(_) => <span class="flagged">"!"</span>
+      }
+    </div>
+  }
+}
+
+// The time that the errand being pointed at would take.
+view Proposal() {
+  forecast = session.forecast else return
+  outing = forecast.outing else return
+
+  <div
+    class="stretch proposal"
+    style.left="{percent(F64(outing.starts))}%"
+    style.width="{percent(F64(outing.ends - outing.starts))}%"
+  ></div>
+}

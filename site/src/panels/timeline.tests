@@ -1,0 +1,73 @@
+import test_tabs { BrowserTab, css }
+import ../player { click_through, open_game, see_ada_off, text_of }
+
+with test_tabs
+
+fn lane_of(tab: BrowserTab, number: Int) -> List<Text> {
+  stretches = ".lane[data-number='{number}'] [role=img]"
+  List.filled_by(
+    tab.count(css(stretches)),
+    i => tab.attribute(css("{stretches}:nth-child({i + 1})"), "aria-label") else "",
+  )
+}
+
+test "a lane shows each stretch of a self's minute, to scale" {
+  tab = open_game()
+  expect lane_of(tab, 1) == []
+  see_ada_off(tab)
+  expect lane_of(tab, 1) == [
+    "0:00–0:03: walk",
+    "0:03–0:04: collect Ada's papers",
+    "0:04–0:08: walk",
+    "0:08–0:09: wait in the Photo line",
+    "0:09–0:18: show Ada's papers at Photo",
+    "0:18–0:20: walk",
+    "0:20–0:21: wait in the Passport line",
+    "0:21–0:28: show Ada's papers at Passport",
+    "0:28–0:30: walk",
+    "0:30–0:31: hand back Ada's papers",
+  ]
+  style = tab.attribute(css(".stretch:nth-child(5)"), "style") else ""
+  expect style.contains("left: 15%") and style.contains("width: 15%")
+}
+
+test "the slider moves the clock, and the group's list follows who holds the papers" {
+  tab = open_game()
+  see_ada_off(tab)
+  expect text_of(tab, ".who small") == "On the train | Waiting, with papers"
+  tab.type("Time", "12")
+  expect text_of(tab, ".time") == "0:12"
+  expect text_of(tab, ".who small") == "Papers with No. 1 | Waiting, with papers"
+  expect text_of(tab, ".fate") == "Aboard by 0:31 | Needs you"
+}
+
+test "cutting in flags the earlier self everywhere, with the cause, until it's undone" {
+  tab = open_game()
+  see_ada_off(tab)
+  click_through(tab, ["End this minute", "Queue at Photo"])
+  expect text_of(tab, ".flags h2") == "2 actions have become impossible"
+  expect tab.texts(css(".flags li")) == [
+    "0:09 No. 1 can't get Ada's papers stamped at Photo: No. 2 is ahead in line.",
+    "0:21 No. 1 can't get Ada's papers stamped at Passport: they need the Photo stamp first.",
+  ]
+  expect lane_of(tab, 1).has("0:09–0:10: can't get Ada's papers stamped at Photo")
+  expect tab.count(css(".member[data-number='1'] .pennant")) == 1
+    and tab.count(css(".pennant")) == 1
+  expect text_of(tab, ".fate") == "Needs you | Needs you"
+  tab.click(css(".flags li:nth-child(2) button"))
+  expect text_of(tab, ".time") == "0:21"
+  tab.click("Undo")
+  expect tab.count(css(".flags")) == 0 and text_of(tab, ".fate") == "Aboard by 0:31 | Needs you"
+}
+
+test "an earlier self can be taken over, and a later one that relied on it is flagged" {
+  tab = open_game()
+  click_through(tab, ["Go to Ada", "Queue at Photo", "End this minute", "Pass papers with No. 1"])
+  expect text_of(tab, ".who small") == "Papers with No. 2 | Waiting, with papers"
+  tab.click("Play as No. 1")
+  tab.type("Time", "4")
+  click_through(tab, ["Go to Ada"])
+  expect lane_of(tab, 1).last() == "0:04–0:05: hand back Ada's papers"
+  expect text_of(tab, ".flags li")
+    == "0:18 No. 2 can't pass Ada's papers from No. 1 to No. 2: their owner has them."
+}
