@@ -38,8 +38,6 @@ body { background: var(--night); }
   color: var(--paper);
 }
 
-.desk { display: grid; grid-template-columns: minmax(0, 1fr) 19rem; gap: 0.75rem; align-items: start; }
-.wide-side, .narrow-side { display: grid; grid-template-columns: minmax(0, 1fr); gap: 0.75rem; }
 .panel { padding: 0.85rem; border: 1px solid var(--rule); border-radius: 14px; background: var(--panel); }
 
 /* Each stamp has one color, wherever it appears. */

@@ -1,5 +1,6 @@
 // What the page tests do over and over.
 import test_tabs { BrowserTab, css, open_tab, wait }
+import ./game/days { Day }
 
 pub fn open_game() -> BrowserTab {
   tab = open_tab("/")
@@ -23,4 +24,8 @@ pub fn text_of(tab: BrowserTab, selector: Str) -> Text { tab.texts(css(selector)
 
 pub fn see_ada_off(tab: BrowserTab) {
   click_through(tab, ["Go to Ada", "Queue at Photo", "Queue at Passport", "Go to Ada"])
+}
+
+pub fn open_day(tab: BrowserTab, day: Day) {
+  tab.click(css("[role=tab]:nth-child({Int(day) + 1})"))
 }

@@ -1,11 +1,16 @@
 // The game that's being played in this tab, and all that changes it.
+import storage
 import widgets/toasts
+import ./game/days { Day }
+import ./game/progress { Progress }
 import ./game/advice
-import ./game/game { Game, blank_tapes }
+import ./game/game { Game }
 import ./game/words
 import ./rules/errands { Errand }
 
-pub var play = Game(:monday, blank_tapes(), 0)
+live progress = storage.slot("progress", Progress {})
+
+pub var play: Game = @progress.value.game(@progress.value.today)
 
 // The errand that the pointer or the keyboard's focus is on.
 var aim: Errand? = none
@@ -33,7 +38,26 @@ pub fn end_minute() { @play.end_minute() }
 
 pub fn take_over(who: Int) { @play.take_over(who) }
 
+pub fn erase_your_tape() { @play.erase_your_tape() }
+
+pub fn start_over() { @play.start_over() }
+
 pub fn undo() { @play.undo() }
+
+pub fn best(day: Day) -> Int? { @progress.value.best(day) }
+
+pub fn open_day(day: Day) {
+  if day == @play.day { return }
+  @aim = none
+  @play = @progress.value.game(day)
+}
+
+task save {
+  restart on @play.day, @play.tapes, @play.you
+
+  current = copy @play
+  @progress.change(it => it.note(current))
+}
 
 task keep_time {
   run while @play.phase != :paused and @play.phase != :won

@@ -1,0 +1,62 @@
+// What's kept in the browser: each day's tapes, and the fewest selves that have won it.
+import json { Json }
+import ../rules/level { minute }
+import ../rules/papers { Holder }
+import ../rules/tape { Action, Tape }
+import ./days { Day }
+import ./game { Game, blank_tapes, max_selves }
+
+pub type TeamSize = Int where 1 <= it <= max_selves
+
+pub data Record { day: Day, tapes: List<Tape>, you: Int, best: TeamSize? }
+Record is Json
+
+pub data Progress { today: Day = :monday, records: List<Record> = [] }
+Progress is Json
+
+pub fn Progress.best(self, day: Day) -> TeamSize? { (try @record_of(day)).best }
+
+fn Progress.record_of(self, day: Day) -> Record? {
+  @records.first_where(record => record.day == day)
+}
+
+pub fn Progress.note(edit self, game: Game) {
+  var best = @best(game.day)
+  if game.is_solved() { best = min(game.selves_used(), best else max_selves) }
+  @today = game.day
+  @records.retain(record => record.day != game.day)
+  @records.push(Record { day: game.day, tapes: game.tapes, you: game.you, best })
+}
+
+// A record that doesn't fit its day, as after an edit by hand, gives way to a fresh start.
+pub fn Progress.game(self, day: Day) -> Game {
+  if @record_of(day) is some(record) and record.fits() {
+    return Game(day, record.tapes, record.you)
+  }
+
+  Game(day, blank_tapes(), 0)
+}
+
+fn Record.fits(self) -> Bool {
+  tourists = @day.level().tourists.size
+  @tapes.size == max_selves
+    and 0 <= @you < max_selves
+    and @tapes.all(
+      tape => tape.actions.size <= minute and tape.actions.all(action => fits(action, tourists))
+    )
+}
+
+fn fits(action: Action, tourists: Int) -> Bool {
+  match action {
+    :walk(:tourist(index)) | :step_up(_, some(index)) => 0 <= index < tourists
+    :pass(index, from, to) => 0 <= index < tourists and exists(from) and exists(to)
+    else => true
+  }
+}
+
+fn exists(holder: Holder) -> Bool {
+  if holder is :me(who) { 0 <= who < max_selves } else { true }
+}
+
+// Three for par or better, two for one self more, and one for any other win.
+pub fn stars(day: Day, selves: Int) -> Int { (3 + day.par - selves).clamp(1, 3) }

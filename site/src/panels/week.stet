@@ -1,0 +1,49 @@
+// The days of the week, and what there is to know about the one that's open.
+import widgets/tabs
+import ../game/days { Day, briefing }
+import ../game/game { Game }
+import ../game/progress { stars }
+import ../game/words
+import ../session
+
+pub view Week() {
+  <tabs.Tabs
+    id="days"
+    class="week"
+    aria-label="Days"
+    items={Day.all}
+    selected={session.play.day}
+    on.select={session.open_day(value)}
+  >
+    view label(day) {
+      <span class="day">{day.title.first_bytes(3)}</span>
+      <Stars count={session.best(day).map(selves => stars(day, selves)) else 0}/>
+    }
+  </tabs.Tabs>
+}
+
+pub view Stars(count: Int) {
+  <span class="stars" role="img" aria-label={count.with_noun("star", "stars")}>
+    for n in 0..3 { <span class.earned={n < count}>"★"</span> }
+  </span>
+}
+
+pub view Briefing(play: Game) {
+  <section class="briefing panel">
+    <p class="dateline">"{play.day.title} · par {words.selves(play.day.par)}"</p>
+    <h2>{play.day.motto}</h2>
+    <p>{briefing(play.day)}</p>
+    <div class="row">
+      <button
+        class="small"
+        disabled={not play.takes_orders() or play.tapes[play.you].is_blank()}
+        on.click={session.erase_your_tape()}
+      >
+        "Erase {words.number(play.you)}"
+      </button>
+      <button class="small" disabled={play.selves_used() == 0} on.click={session.start_over()}>
+        "Start over"
+      </button>
+    </div>
+  </section>
+}

@@ -1,0 +1,64 @@
+import test_tabs { css, wait }
+import ../player { click_through, open_day, open_game, see_ada_off, text_of }
+
+with test_tabs
+
+test "a day shows its own par, hours and arrivals, and they change with the clock" {
+  tab = open_game()
+  open_day(tab, :wednesday)
+  expect text_of(tab, ".dateline") == "Wednesday · par 2 selves"
+  expect text_of(tab, ".takes") == "4 s | 4 s | 4 s | 4 s | 6 s | 4 s"
+  tab.type("Time", "10")
+  expect text_of(tab, ".stamp-visa .notice text") == "Join by | 0:10"
+  tab.type("Time", "11")
+  expect text_of(tab, ".notice text") == "Line shut | 0:10"
+  expect text_of(tab, ".shutter") == "Opens 0:34" and text_of(tab, ".due") == "0:15"
+  expect text_of(tab, ".who small") == "Waiting, with papers | Arrives at 0:15"
+  tab.type("Time", "34")
+  expect tab.count(css(".shutter")) == 0 and tab.count(css(".due")) == 0
+}
+
+test "each day's tapes are kept through a change of day in mid-errand, and a reload" {
+  tab = open_game()
+  see_ada_off(tab)
+  click_through(tab, ["End this minute"])
+  tab.click("Go to Bruno")
+  open_day(tab, :tuesday)
+  wait(5s)
+  expect text_of(tab, ".time") == "0:00" and tab.is_disabled("Undo")
+  tab.reload()
+  expect tab.is_visible("No cutting in")
+  open_day(tab, :monday)
+  expect text_of(tab, ".time") == "0:04" and text_of(tab, ".guide:not(.echo)") == "2"
+  expect text_of(tab, ".fate") == "Aboard by 0:31 | Needs you"
+}
+
+test "erasing a self leaves the others, starting over leaves none, and both can be undone" {
+  tab = open_game()
+  click_through(tab, ["Go to Ada", "End this minute", "Go to Bruno", "Erase No. 2"])
+  expect text_of(tab, ".passing") == "A"
+  tab.click("Start over")
+  expect text_of(tab, ".passing") == "" and text_of(tab, ".guide") == "1"
+  click_through(tab, ["Undo", "Undo"])
+  expect text_of(tab, ".passing") == "A | B"
+}
+
+test "two tabs on different days don't lose each other's work" {
+  (first, second) = (open_game(), open_game())
+  open_day(second, :tuesday)
+  first.click("Go to Ada")
+  second.click("Go to Cleo")
+  first.reload()
+  expect text_of(first, ".passing") == "C"
+  open_day(first, :monday)
+  expect text_of(first, ".passing") == "A"
+}
+
+test "the game plays on if its save is unreadable, or there's no room to save" {
+  tab = open_game()
+  tab.store(:local, "progress", "nonsense")
+  tab.set_storage_full(true)
+  tab.reload()
+  click_through(tab, ["Go to Ada"])
+  expect text_of(tab, ".time") == "0:04"
+}
