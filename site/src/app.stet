@@ -7,6 +7,7 @@ import ./panels/timeline { Timeline }
 import ./panels/stage { Stage }
 import ./panels/week { Briefing, Week }
 import ./game/game { Game }
+import ./panels/posters { Finale, Welcome }
 import ./session
 
 view Page() {
@@ -15,7 +16,17 @@ view Page() {
       <h1>"In Line Behind Myself"</h1>
       <Week/>
     </header>
-    <main><tabs.Panel id="days" class="today"><Desk play={session.play}/></tabs.Panel></main>
+    <main>
+      <tabs.Panel id="days" class="today">
+        if not session.has_begun {
+          <Welcome/>
+        } else if session.play.phase is :won {
+          <Finale play={session.play}/>
+        } else {
+          <Desk play={session.play}/>
+        }
+      </tabs.Panel>
+    </main>
     <toasts.ToastList/>
     <tooltips.Tooltips/>
   </div>

@@ -5,6 +5,7 @@ import ./game/days { Day }
 pub fn open_game() -> BrowserTab {
   tab = open_tab("/")
   tab.set_frame_rate(4)
+  tab.click("Get in line")
   tab
 }
 

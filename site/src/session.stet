@@ -12,6 +12,8 @@ live progress = storage.slot("progress", Progress {})
 
 pub var play: Game = @progress.value.game(@progress.value.today)
 
+pub var has_begun: Bool = @progress.value.has_begun()
+
 // The errand that the pointer or the keyboard's focus is on.
 var aim: Errand? = none
 
@@ -42,11 +44,16 @@ pub fn erase_your_tape() { @play.erase_your_tape() }
 
 pub fn start_over() { @play.start_over() }
 
+pub fn resume() { @play.resume() }
+
 pub fn undo() { @play.undo() }
 
 pub fn best(day: Day) -> Int? { @progress.value.best(day) }
 
+pub fn begin() { @has_begun = true }
+
 pub fn open_day(day: Day) {
+  begin()
   if day == @play.day { return }
   @aim = none
   @play = @progress.value.game(day)

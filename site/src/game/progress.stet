@@ -16,6 +16,11 @@ Progress is Json
 
 pub fn Progress.best(self, day: Day) -> TeamSize? { (try @record_of(day)).best }
 
+pub fn Progress.has_begun(self) -> Bool {
+  @today != :monday
+    or @records.any(record => record.best is not none or record.tapes != blank_tapes())
+}
+
 fn Progress.record_of(self, day: Day) -> Record? {
   @records.first_where(record => record.day == day)
 }

@@ -13,7 +13,7 @@
 
 .week :global([aria-selected="true"]) { background: var(--accent); box-shadow: inset 0 -2px var(--coat); }
 .day { font-weight: 700; }
-.stars { font-size: 0.85em; color: #54757b; }
+.stars { font-size: 0.85em; color: var(--unearned, #54757b); }
 .earned { color: var(--coat); }
 
 .briefing { display: grid; gap: 0.35rem; }

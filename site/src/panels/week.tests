@@ -59,6 +59,6 @@ test "the game plays on if its save is unreadable, or there's no room to save" {
   tab.store(:local, "progress", "nonsense")
   tab.set_storage_full(true)
   tab.reload()
-  click_through(tab, ["Go to Ada"])
+  click_through(tab, ["Get in line", "Go to Ada"])
   expect text_of(tab, ".time") == "0:04"
 }

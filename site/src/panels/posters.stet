@@ -1,0 +1,67 @@
+// The two screens that are mostly a playback: the welcome, and a day's finale.
+import ../game/days { Day }
+import ../game/game { Game }
+import ../game/progress { stars }
+import ../game/solutions { solution }
+import ../game/tally { tally }
+import ../game/words
+import ../scene/playback { Playback }
+import ../session
+import ./week { Stars }
+
+pub view Welcome() {
+  <section class="poster panel">
+    <div class="ticket">
+      <div class="story">
+        <h2>"Six windows. One minute. As many of you as it takes."</h2>
+        <p>
+          "Get your tour group's papers stamped before the train leaves. When it does, the minute "
+          "begins again, with your previous self repeating everything you did."
+        </p>
+      </div>
+      <button class="primary" autofocus on.click={session.begin()}>"Get in line"</button>
+    </div>
+    <Playback day={:sunday} tapes={solution(:sunday)} start={9.0}/>
+  </section>
+}
+
+pub view Finale(play: Game) {
+  live figures = tally(play.replay)
+
+  <section class="poster panel">
+    <div class="ticket">
+      <p class="seal">"Cleared" <Stars count={stars(play.day, play.selves_used())}/></p>
+      <div class="story">
+        <h2>"All aboard, and every customer was you."</h2>
+        <p class="verdict">{verdict(play.day, play.selves_used())}</p>
+        <p class="figures">
+          "{@figures.stamps} stamps · {@figures.handovers.with_noun("handover", "handovers")} · "
+          "{@figures.seconds_behind} s in line behind yourself"
+        </p>
+      </div>
+      <div class="row">
+        <button on.click={session.resume()}>"Keep tinkering"</button>
+        if play.day.next() is some(tomorrow) {
+          <button class="primary" autofocus on.click={session.open_day(tomorrow)}>
+            "On to {tomorrow.title}"
+          </button>
+        } else {
+          <p>"That's the last day. Take tomorrow off, all of you."</p>
+        }
+      </div>
+    </div>
+    <Playback day={play.day} tapes={play.tapes}/>
+  </section>
+}
+
+fn verdict(day: Day, selves: Int) -> Text {
+  rating = if selves < day.par {
+    "which beats par!"
+  } else if selves == day.par {
+    "which is par."
+  } else {
+    "and it can be done with {day.par}."
+  }
+
+  "{day.title} took {words.selves(selves)}, {rating}"
+}
