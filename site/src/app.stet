@@ -1,3 +1,4 @@
+import icons { Icon }
 import widgets/tabs
 import widgets/toasts
 import widgets/tooltips
@@ -8,13 +9,27 @@ import ./panels/stage { Stage }
 import ./panels/week { Briefing, Week }
 import ./game/game { Game }
 import ./panels/posters { Finale, Welcome }
+import ./keys
+import ./panels/help { Help }
 import ./session
 
 view Page() {
-  <div class="page dark">
+  var shows_help = false
+
+  <div class="page dark" on.keydown={keys.press(event)}>
     <header>
       <h1>"In Line Behind Myself"</h1>
       <Week/>
+      <div class="tools">
+        <button
+          class="ghost icon"
+          aria-label="How to play"
+          data-tip="How to play"
+          on.click={@shows_help = true}
+        >
+          <Icon name={icons.circle_question_mark}/>
+        </button>
+      </div>
     </header>
     <main>
       <tabs.Panel id="days" class="today">
@@ -27,6 +42,7 @@ view Page() {
         }
       </tabs.Panel>
     </main>
+    if @shows_help { <Help on.close={@shows_help = false}/> }
     <toasts.ToastList/>
     <tooltips.Tooltips/>
   </div>

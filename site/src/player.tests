@@ -11,7 +11,7 @@ pub fn open_game() -> BrowserTab {
 
 // Waits until the clock has stopped.
 pub fn settle(tab: BrowserTab) {
-  while tab.is_visible("Pause") { wait(250ms) }
+  while tab.is_visible("Pause") { wait(1s) }
 }
 
 pub fn click_through(tab: BrowserTab, labels: [Str]) {

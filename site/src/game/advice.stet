@@ -68,3 +68,15 @@ fn with_free_hands(game: Game) -> Text {
     "Your hands are free. Start another errand, or end this minute to bring in another self."
   }
 }
+
+// The owner of the papers that you're carrying, or else the first tourist who is left on the
+// platform with papers in hand.
+pub fn next_tourist(game: Game) -> Int? {
+  if game.replay.frames[game.cue()].carried_by(game.you) is some(tourist) { return tourist }
+  departure = game.replay.frames[minute]
+  for tourist, papers in departure.papers {
+    if papers.holder is :owner and not departure.is_aboard(game.level, tourist) { return tourist }
+  }
+
+  none
+}

@@ -1,4 +1,5 @@
 .timeline { --lane: 1.5rem; display: flex; gap: 0.6rem; padding-block: 0.45rem 0.6rem; }
+.timeline:has(.numbers > :nth-child(5)) { --lane: 1.15rem; }
 .numbers, .track { display: grid; grid-auto-rows: var(--lane); row-gap: 2px; }
 
 .numbers { padding-top: calc(var(--lane) + 2px); }
@@ -27,7 +28,7 @@
 
 .lane.yours { background-color: #3a412c; }
 
-.stretch { position: absolute; inset-block: 2px; display: flex; align-items: center; }
+.stretch { position: absolute; inset-block: 1px; display: flex; align-items: center; }
 
 .stretch span {
   display: flex;

@@ -26,9 +26,7 @@ pub view Timeline(play: Game) {
       }
     </div>
     <div class="track">
-      <div class="ruler" aria-hidden="true">
-        for second in 0..minute by 10 { <span>{words.time(second)}</span> }
-      </div>
+      <Ruler/>
       for who in play.cast() {
         <div class="lane" class.yours={who == play.you} data-number={who + 1}>
           <Lane level={play.level} replay={play.replay} who={who}/>
@@ -47,6 +45,27 @@ pub view Timeline(play: Game) {
       <div class="playhead" style.left="{percent(play.clock)}%"></div>
     </div>
   </section>
+}
+
+// The lanes alone, for a minute that can't be changed.
+pub view Schedule(level: Level, replay: Replay, selves: Int) {
+  <div class="timeline">
+    <div class="numbers">
+      for who in 0..selves { <b>{words.number(who)}</b> }
+    </div>
+    <div class="track">
+      <Ruler/>
+      for who in 0..selves {
+        <div class="lane"><Lane level={level} replay={replay} who={who}/></div>
+      }
+    </div>
+  </div>
+}
+
+view Ruler() {
+  <div class="ruler" aria-hidden="true">
+    for second in 0..minute by 10 { <span>{words.time(second)}</span> }
+  </div>
 }
 
 view Lane(level: Level, replay: Replay, who: Int) {

@@ -5,6 +5,7 @@ import ../game/game { Game }
 import ../game/progress { stars }
 import ../game/words
 import ../session
+import ./help { Solution }
 
 pub view Week() {
   <tabs.Tabs
@@ -29,6 +30,11 @@ pub view Stars(count: Int) {
 }
 
 pub view Briefing(play: Game) {
+  var shows_solution = false
+
+  if @shows_solution {
+    <Solution day={play.day} on.close={@shows_solution = false}/>
+  }
   <section class="briefing panel">
     <p class="dateline">"{play.day.title} · par {words.selves(play.day.par)}"</p>
     <h2>{play.day.motto}</h2>
@@ -44,6 +50,7 @@ pub view Briefing(play: Game) {
       <button class="small" disabled={play.selves_used() == 0} on.click={session.start_over()}>
         "Start over"
       </button>
+      <button class="small" on.click={@shows_solution = true}>"Show me"</button>
     </div>
   </section>
 }

@@ -1,4 +1,6 @@
 import ../game/days { Day }
+import ../game/words
+import ./layout { second_of }
 import ../rules/replay { Replay }
 import ../rules/tape { Tape }
 import ../game/game { train_gone }
@@ -24,5 +26,8 @@ pub view Playback(day: Day, tapes: List<Tape>, start: F64 = 0.0) {
     }
   }
 
-  <Scene level={@level} replay={@replay} clock={@clock} cast={@cast} you={none}/>
+  <div class="playback">
+    <Scene level={@level} replay={@replay} clock={@clock} cast={@cast} you={none}/>
+    <span class="playback-time">{words.time(second_of(@clock))}</span>
+  </div>
 }

@@ -1,0 +1,74 @@
+// The dialogs for someone who's stuck: the rules, and a solution to watch.
+import icons { Icon }
+import widgets/dialog { Dialog }
+import widgets/shortcuts
+import ../game/days { Day }
+import ../game/game { max_selves }
+import ../game/solutions { solution }
+import ../keys
+import ../rules/replay { Replay }
+import ../scene/playback { Playback }
+import ./timeline { Schedule }
+
+pub view Help(on.close) {
+  <Dialog class="help" aria-label="How to play" on.close={on.close()}>
+    <Heading title="How to play" on.close={on.close()}/>
+    <div class="columns">
+      <div>
+        <h3>"Your minute"</h3>
+        <ul>
+          <li><b>"Click a tourist"</b> " to collect their papers, or to hand them back."</li>
+          <li>
+            <b>"Click a window"</b>
+            " to queue for its stamp. With empty hands you hold a place, and show the clerk whatever you've been handed by your turn."
+          </li>
+          <li>
+            <b>"Click another self"</b> " to give it your papers, or to take the ones it has."
+          </li>
+          <li>
+            <b>"End the minute"</b> " to come back as a new self. There's room for {max_selves}."
+          </li>
+          <li>
+            <b>"Drag along the timeline"</b>
+            " to wait or to go back, and click a number there to take over that self."
+          </li>
+        </ul>
+        <h3>"The station's rules"</h3>
+        <ul>
+          <li>
+            "Earlier selves repeat each action at the very same second. One that has become impossible is flagged."
+          </li>
+          <li>"Windows serve in order of arrival, and a tie goes to the lower number."</li>
+          <li>"A clerk stamps only papers that have the stamps named under the sign."</li>
+          <li>"Papers have one holder, and a self carries one tourist's papers."</li>
+          <li>
+            "You win when every tourist has their stamped papers back by 1:00, with nothing flagged."
+          </li>
+        </ul>
+      </div>
+      <div>
+        <h3>"Keys"</h3>
+        <shortcuts.Sheet commands={keys.commands}/>
+      </div>
+    </div>
+  </Dialog>
+}
+
+pub view Solution(day: Day, on.close) {
+  live tapes = solution(day)
+
+  <Dialog class="solution" aria-label="A solution" on.close={on.close()}>
+    <Heading title="One way through {day.title}" on.close={on.close()}/>
+    <Playback day={day} tapes={@tapes}/>
+    <Schedule level={day.level()} replay={Replay(day.level(), @tapes)} selves={@tapes.size}/>
+  </Dialog>
+}
+
+view Heading(title: Str, on.close) {
+  <div class="heading">
+    <h2>{title}</h2>
+    <button class="ghost icon" aria-label="Close" on.click={on.close()}>
+      <Icon name={icons.x}/>
+    </button>
+  </div>
+}

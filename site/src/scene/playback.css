@@ -1,0 +1,13 @@
+.playback { position: relative; container-type: inline-size; }
+
+.playback-time {
+  position: absolute;
+  left: 1.2%;
+  bottom: 16%;
+  padding: 0.1em 0.4em;
+  border-radius: 0.3em;
+  background: var(--ink);
+  color: var(--coat);
+  font: 700 2.4cqw/1.2 var(--font-heading);
+  font-variant-numeric: lining-nums tabular-nums;
+}
