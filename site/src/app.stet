@@ -11,25 +11,15 @@ import ./game/game { Game }
 import ./panels/posters { Finale, Welcome }
 import ./keys
 import ./panels/help { Help }
+import ./scene/soundtrack
 import ./session
 
 view Page() {
-  var shows_help = false
-
   <div class="page dark" on.keydown={keys.press(event)}>
     <header>
       <h1>"In Line Behind Myself"</h1>
       <Week/>
-      <div class="tools">
-        <button
-          class="ghost icon"
-          aria-label="How to play"
-          data-tip="How to play"
-          on.click={@shows_help = true}
-        >
-          <Icon name={icons.circle_question_mark}/>
-        </button>
-      </div>
+      <Tools/>
     </header>
     <main>
       <tabs.Panel id="days" class="today">
@@ -42,7 +32,6 @@ view Page() {
         }
       </tabs.Panel>
     </main>
-    if @shows_help { <Help on.close={@shows_help = false}/> }
     <toasts.ToastList/>
     <tooltips.Tooltips/>
   </div>
@@ -61,4 +50,22 @@ view Desk(play: Game) {
       <Manifest level={play.level} replay={play.replay} second={play.second()}/>
     </div>
   </div>
+}
+
+view Tools() {
+  var shows_help = false
+
+  <div class="tools">
+    <Tool
+      label={if soundtrack.is_on { "Turn sound off" } else { "Turn sound on" }}
+      icon={if soundtrack.is_on { icons.volume_2 } else { icons.volume_x }}
+      on.click={soundtrack.toggle()}
+    />
+    <Tool label="How to play" icon={icons.circle_question_mark} on.click={@shows_help = true}/>
+  </div>
+  if @shows_help { <Help on.close={@shows_help = false}/> }
+}
+
+view Tool(label: Str, icon: icons.Drawing, ...button) {
+  <button class="ghost icon" aria-label={label} data-tip={label} ...><Icon name={icon}/></button>
 }

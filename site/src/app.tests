@@ -74,3 +74,10 @@ test "Undo takes back an errand, even in the middle of it" {
   wait(5s)
   expect text_of(tab, ".time") == "0:04"
 }
+
+test "sound stays off after a reload" {
+  tab = open_game()
+  tab.click("Turn sound off")
+  tab.reload()
+  expect tab.is_visible("Turn sound on")
+}

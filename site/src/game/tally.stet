@@ -13,6 +13,5 @@ pub fn tally(replay: Replay) -> Tally {
     for window in Stamp.all { seconds_behind += max(0, frame.line(window).size - 1) }
   }
 
-  stamps = replay.frames[minute].papers.sum(papers => papers.stamps.size)
-  Tally { stamps, handovers, seconds_behind }
+  Tally { stamps: replay.frames[minute].count_stamps(), handovers, seconds_behind }
 }

@@ -50,7 +50,7 @@ pub view Finale(play: Game) {
         }
       </div>
     </div>
-    <Playback day={play.day} tapes={play.tapes}/>
+    <Playback day={play.day} tapes={play.tapes} has_sound={true}/>
   </section>
 }
 

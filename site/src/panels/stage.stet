@@ -7,6 +7,7 @@ import ../rules/level { hall_width }
 import ../rules/papers { Stamp }
 import ../scene/layout { Point, hall_height }
 import ../scene/scene { Scene }
+import ../scene/soundtrack { Soundtrack }
 import ../session
 
 pub view Stage(play: Game) {
@@ -32,6 +33,7 @@ pub view Stage(play: Game) {
     <p class="advice" class.trouble={session.forecast?.is_trouble else false} role="status">
       {session.forecast?.text else advice.prompt(play)}
     </p>
+    <Soundtrack level={play.level} replay={play.replay} second={play.second()}/>
   </section>
 }
 

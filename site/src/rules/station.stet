@@ -54,6 +54,8 @@ pub fn Station.count_aboard(self, level: Level) -> Int {
   List.filled_by(@papers.size, tourist => tourist).count(tourist => @is_aboard(level, tourist))
 }
 
+pub fn Station.count_stamps(self) -> Int { @papers.sum(papers => papers.stamps.size) }
+
 // Those who are in a window's line, from the counter back. Of two who joined in the same second,
 // the earlier self is first.
 pub fn Station.line(self, window: Stamp) -> List<Int> {

@@ -5,12 +5,14 @@ import ../rules/replay { Replay }
 import ../rules/tape { Tape }
 import ../game/game { train_gone }
 import ./scene { Scene }
+import ./soundtrack { Soundtrack }
 
 const speed = 3.0
 
-// Plays a finished minute over and over.
-pub view Playback(day: Day, tapes: List<Tape>, start: F64 = 0.0) {
-  var clock = start
+// Plays a finished minute over and over. Any sound is for the first time only.
+pub view Playback(day: Day, tapes: List<Tape>, start: F64 = 0.0, has_sound: Bool = false) {
+  var elapsed = start
+  live clock = @elapsed % train_gone
   live level = day.level()
   live replay = Replay(@level, tapes)
   live cast = List.filled_by(tapes.size, who => who).filter(who => not tapes[who].is_blank())
@@ -21,7 +23,7 @@ pub view Playback(day: Day, tapes: List<Tape>, start: F64 = 0.0) {
       now = await Window.next_frame()
 
       // A hidden tab gets no frames, so a long gap counts as a short one.
-      @clock = (@clock + min(now - last_frame, 250.0) / 1000.0 * speed) % train_gone
+      @elapsed += min(now - last_frame, 250.0) / 1000.0 * speed
       last_frame = now
     }
   }
@@ -29,5 +31,8 @@ pub view Playback(day: Day, tapes: List<Tape>, start: F64 = 0.0) {
   <div class="playback">
     <Scene level={@level} replay={@replay} clock={@clock} cast={@cast} you={none}/>
     <span class="playback-time">{words.time(second_of(@clock))}</span>
+    if has_sound and @elapsed < train_gone {
+      <Soundtrack level={@level} replay={@replay} second={second_of(@clock)}/>
+    }
   </div>
 }
