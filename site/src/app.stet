@@ -12,6 +12,7 @@ import ./panels/posters { Finale, Welcome }
 import ./keys
 import ./panels/help { Help }
 import ./scene/soundtrack
+import ./panels/pad { Pad }
 import ./session
 
 view Page() {
@@ -41,6 +42,7 @@ view Desk(play: Game) {
   <div class="desk">
     <div class="wide-side">
       <Stage play={play}/>
+      <Pad play={play}/>
       <Timeline play={play}/>
     </div>
     <div class="narrow-side">

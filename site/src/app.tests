@@ -1,5 +1,5 @@
 import test_tabs { css, wait }
-import ./player { click_through, open_game, see_ada_off, settle, text_of }
+import ./player { click_through, open_day, open_game, see_ada_off, settle, text_of }
 
 with test_tabs
 
@@ -75,9 +75,18 @@ test "Undo takes back an errand, even in the middle of it" {
   expect text_of(tab, ".time") == "0:04"
 }
 
-test "sound stays off after a reload" {
+test "sound stays off after a reload, and a minute plays through with it on" {
   tab = open_game()
-  tab.click("Turn sound off")
   tab.reload()
-  expect tab.is_visible("Turn sound on")
+  click_through(tab, ["Turn sound on", "Get in line"])
+  see_ada_off(tab)
+  click_through(tab, ["End this minute"])
+  expect text_of(tab, ".guide.echo") == "1"
+}
+
+test "clicking about at random breaks nothing" {
+  set_time_limit(120s)
+  tab = open_game()
+  open_day(tab, each(:wednesday, :sunday))
+  tab.run_random_steps(60)
 }

@@ -5,6 +5,9 @@ import ./game/days { Day }
 pub fn open_game() -> BrowserTab {
   tab = open_tab("/")
   tab.set_frame_rate(4)
+
+  // Sound would move the test to Chromium, which is slower than the simulated browser.
+  if tab.is_visible("Turn sound off") { tab.click("Turn sound off") }
   tab.click("Get in line")
   tab
 }

@@ -32,6 +32,11 @@ pub fn send(errand: Errand) {
   }
 }
 
+// The second half of a double click is ignored, since it would hand papers straight back.
+pub fn click(errand: Errand, event: PointerEvent) {
+  if event.click_count < 2 { send(errand) }
+}
+
 pub fn seek(second: Int) { @play.seek(second) }
 
 pub fn toggle_clock() { @play.toggle_clock() }
@@ -40,7 +45,7 @@ pub fn end_minute() { @play.end_minute() }
 
 pub fn take_over(who: Int) { @play.take_over(who) }
 
-pub fn erase_your_tape() { @play.erase_your_tape() }
+pub fn cut(who: Int, second: Int) { @play.cut(who, second) }
 
 pub fn start_over() { @play.start_over() }
 

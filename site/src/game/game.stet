@@ -73,17 +73,20 @@ pub fn Game.send(edit self, errand: Errand) {
   if not @takes_orders() { return }
   outing = errands.plan(@level, @tapes, @you, @cue(), errand)
   @remember(@cue())
-  @set_your_tape(outing.tape)
+  @tapes[@you] = outing.tape
+  @replay = Replay(@level, @tapes)
   @phase = :running(outing.ends)
 }
 
-pub fn Game.erase_your_tape(edit self) {
-  claim every who, tape in @tapes { who == @you or tape == (old @tapes)[who] }
+// Cuts a self's tape short. If it's your own, you carry on from its new end.
+pub fn Game.cut(edit self, who: Int, second: Size) {
+  claim every other, tape in @tapes { other == who or tape == (old @tapes)[other] }
 
   if not @takes_orders() { return }
   @remember(@cue())
-  @set_your_tape(Tape {})
-  @stop_at(0)
+  @tapes[who].cut(second)
+  @replay = Replay(@level, @tapes)
+  @stop_at(if who == @you { @end_of_your_tape() } else { @cue() })
 }
 
 pub fn Game.take_over(edit self, who: Int) {
@@ -167,11 +170,6 @@ fn Game.end_of_your_tape(self) -> Int {
 fn Game.stop_at(edit self, second: Int) {
   @clock = F64(second)
   @phase = :paused
-}
-
-fn Game.set_your_tape(edit self, take tape: Tape) {
-  @tapes[@you] = tape
-  @replay = Replay(@level, @tapes)
 }
 
 fn Game.remember(edit self, second: Int) {

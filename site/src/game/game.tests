@@ -57,7 +57,7 @@ test "nothing is recorded between minutes, and Undo calls off the departure" {
   game.end_minute()
   game.advance(0.5)
   game.send(:queue(:photo))
-  game.erase_your_tape()
+  game.cut(0, 0)
   game.end_minute()
   expect game.tapes == recorded
   game.undo()

@@ -32,6 +32,7 @@ pub view Help(on.close) {
             <b>"Drag along the timeline"</b>
             " to wait or to go back, and click a number there to take over that self."
           </li>
+          <li><b>"Click the scissors"</b> " beside a flag to cut that self's recording short."</li>
         </ul>
         <h3>"The station's rules"</h3>
         <ul>

@@ -5,7 +5,8 @@ li { margin: 0; }
 .flags { border-color: #a04444; background: #462124; }
 .flags h2, .flags b { color: var(--alarm-text); }
 .flags ul { max-height: 11rem; overflow-y: auto; }
-.flags button { display: block; text-align: start; white-space: normal; }
+.flags li { display: flex; align-items: start; gap: 0.25rem; }
+.flags .plain { flex: 1; display: block; text-align: start; white-space: normal; }
 
 .manifest li { display: flex; align-items: center; gap: 0.5rem; }
 .manifest svg { width: 2rem; height: 2rem; border-radius: 50%; background: #55787d; }

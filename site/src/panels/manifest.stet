@@ -1,4 +1,5 @@
 // How the minute turns out as the tapes stand: who catches the train, and what has gone wrong.
+import icons { Icon }
 import ../game/words
 import ../rules/level { Level }
 import ../rules/replay { Replay }
@@ -14,9 +15,18 @@ pub view Flags(level: Level, replay: Replay) {
     <h2>{@flags.size.with_noun("action has", "actions have")} " become impossible"</h2>
     <ul>
       for flag in @flags key (flag.second, flag.who) {
+        cutting = "Cut {words.number(flag.who)}'s recording before {words.time(flag.second)}"
         <li>
           <button class="plain" on.click={session.seek(flag.second)}>
             <b>{words.time(flag.second)}</b> " {words.flag(level, flag)}"
+          </button>
+          <button
+            class="ghost icon small"
+            aria-label={cutting}
+            data-tip={cutting}
+            on.click={if event.click_count < 2 { session.cut(flag.who, flag.second) }}
+          >
+            <Icon name={icons.scissors}/>
           </button>
         </li>
       }

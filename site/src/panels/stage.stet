@@ -66,7 +66,6 @@ view Targets(play: Game) {
 }
 
 view Target(label: Str, errand: Errand, top: Point, width: F64, height: F64) {
-  // The second half of a double click is ignored, since it would hand papers straight back.
   <rect
     class="target"
     role="button"
@@ -77,7 +76,7 @@ view Target(label: Str, errand: Errand, top: Point, width: F64, height: F64) {
     width={width}
     height={height}
     rx="12"
-    on.click={if event.click_count < 2 { session.send(errand) }}
+    on.click={session.click(errand, event)}
     on.keydown.enter={if not event.repeat { session.send(errand) }}
     on.keydown.space.prevent={if not event.repeat { session.send(errand) }}
     on.pointerenter={session.point_at(errand)}

@@ -59,3 +59,9 @@ input::-moz-range-thumb { width: 1px; border: 0; }
 .playhead { position: absolute; inset-block: 0.2rem 0; width: 2px; translate: -1px; background: var(--paper); pointer-events: none; }
 .playhead::before { content: ""; position: absolute; left: -4px; width: 10px; height: 10px; border-radius: 50%; background: inherit; }
 input:focus-visible + .playhead { background: var(--coat); box-shadow: 0 0 0 2px #f9c22e66; }
+
+/* On a phone, a second is too narrow for a letter, and a turn for both a letter and an emblem. */
+@media (max-width: 44rem) {
+  .stretch .passing, .stretch .flagged { font-size: 0; }
+  .served :global(svg) { display: none; }
+}

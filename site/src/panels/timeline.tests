@@ -54,7 +54,7 @@ test "cutting in flags the earlier self everywhere, with the cause, until it's u
   expect tab.count(css(".member[data-number='1'] .pennant")) == 1
     and tab.count(css(".pennant")) == 1
   expect text_of(tab, ".fate") == "Needs you | Needs you"
-  tab.click(css(".flags li:nth-child(2) button"))
+  tab.click(css(".flags li:nth-child(2) .plain"))
   expect text_of(tab, ".time") == "0:21"
   tab.click("Undo")
   expect tab.count(css(".flags")) == 0 and text_of(tab, ".fate") == "Aboard by 0:31 | Needs you"
@@ -70,4 +70,16 @@ test "an earlier self can be taken over, and a later one that relied on it is fl
   expect lane_of(tab, 1).last() == "0:04–0:05: hand back Ada's papers"
   expect text_of(tab, ".flags li")
     == "0:18 No. 2 can't pass Ada's papers from No. 1 to No. 2: their owner has them."
+}
+
+test "a self who took on too much can be stopped short at its flag" {
+  tab = open_game()
+  see_ada_off(tab)
+  click_through(tab, ["Go to Bruno", "Queue at Photo", "End this minute", "Go to Bruno"])
+  click_through(tab, ["Queue at Photo", "Queue at Passport", "Queue at Visa", "Go to Bruno"])
+  expect text_of(tab, ".fate") == "Aboard by 0:31 | Aboard by 0:51"
+  expect text_of(tab, ".flags li:first-child")
+    == "0:32 No. 1 can't collect Bruno's papers: No. 2 has them."
+  click_through(tab, ["Cut No. 1's recording before 0:32", "Play it back"])
+  expect text_of(tab, ".verdict") == "Monday took 2 selves, which is par."
 }

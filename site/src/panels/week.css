@@ -5,7 +5,7 @@
   flex: 1;
   gap: 0;
   justify-items: center;
-  padding: 0.25rem 0.6rem;
+  padding: 0.25rem min(0.6rem, 1vw);
   border: 0;
   border-radius: 8px;
   line-height: 1.15;

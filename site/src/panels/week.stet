@@ -43,7 +43,7 @@ pub view Briefing(play: Game) {
       <button
         class="small"
         disabled={not play.takes_orders() or play.tapes[play.you].is_blank()}
-        on.click={session.erase_your_tape()}
+        on.click={session.cut(play.you, 0)}
       >
         "Erase {words.number(play.you)}"
       </button>

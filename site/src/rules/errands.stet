@@ -127,7 +127,7 @@ fn Draft.meeting_at(self, second: Int, other: Int) -> Meeting? {
   Meeting { second, place, deed }
 }
 
-// A self should be handed papers that it's about to have a use for, and relieved of any others.
+// A self shouldn't lose papers that it's about to use, or be handed some as it goes for others.
 fn Draft.suits(self, other: Int, meeting: Meeting) -> Bool {
   :pass(tourist, _, to) = meeting.deed else return false
   papers = @replay.frames[meeting.second].papers[tourist]
@@ -137,7 +137,7 @@ fn Draft.suits(self, other: Int, meeting: Meeting) -> Bool {
   next = if other < @you { meeting.second + 1 } else { meeting.second }
   for second in next..minute {
     match @tapes[other].at(second) {
-      :step_up(window, _) => return is_receiving == papers.are_ready_for(window)
+      :step_up(window, _) => return is_receiving or not papers.are_ready_for(window)
       :pass(_, from, _) => return is_receiving == (from == :me(other))
       else => continue
     }

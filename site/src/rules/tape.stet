@@ -26,3 +26,11 @@ pub fn Tape.record(edit self, second: Size, action: Action) {
   @actions = List.filled_by(second, earlier => @at(earlier))
   @actions.push(action)
 }
+
+// Drops all from this second on, and any walk or wait in line that only led up to it. A self that
+// joined a line and never stepped up would block it.
+pub fn Tape.cut(edit self, second: Size) {
+  @actions.truncate(second)
+  last_deed = @actions.find_last_where(action => action is :step_up(_, _) | :pass(_, _, _))
+  @actions.truncate(last_deed.map(at => at + 1) else 0)
+}

@@ -6,3 +6,14 @@ test "recording fills a gap with waiting, and wipes out what came later" {
   tape.record(1, :walk(:door))
   expect tape.actions == [:wait, :walk(:door)] and tape.at(2) == :wait
 }
+
+test "a cut leaves nobody standing in a line" {
+  var tape = Tape {
+    actions: [:pass(0, :owner, :me(0)), :walk(:window(:photo)), :join(:photo), :step_up(:photo, 0)],
+  }
+
+  tape.cut(3)
+  expect tape.actions == [:pass(0, :owner, :me(0))]
+  tape.cut(0)
+  expect tape.is_blank()
+}
