@@ -27,3 +27,8 @@
 }
 
 .advice.trouble { background: #5b2323; }
+
+/* There's room for the longest advice, so that the buttons below don't move under a finger. */
+@media (max-width: 44rem) {
+  .advice { min-height: 4rem; font-size: 0.875rem; }
+}

@@ -52,7 +52,7 @@ view Targets(play: Game) {
     top = layout.place_point(play.level, :tourist(i)).moved(0.0, -86.0)
     <Target label="Go to {tourist.name}" errand={:visit(i)} top={top} width={118.0} height={140.0}/>
   }
-  for who in play.cast() {
+  for who in layout.back_to_front(play.level, play.replay, play.clock, play.cast()) {
     if who == play.you { continue }
     top = layout.person_point(play.level, play.replay, play.clock, who).moved(0.0, -82.0)
     <Target

@@ -25,7 +25,7 @@ pub view Booth(level: Level, replay: Replay, clock: F64, window: Stamp) {
     <rect class="counter" x="-84" y="177" width="168" height="11" rx="4"/>
     if @hours.last_entry < minute {
       is_shut = second_of(clock) > @hours.last_entry
-      <g class="notice" class.shut={is_shut} transform="translate(62 194) rotate(3)">
+      <g class="notice" class.shut={is_shut} transform="translate(59 194) rotate(3)">
         <rect x="-38" width="76" height="41" rx="4"/>
         <text y="16">
           if is_shut { "Line shut" } else { "Join by" }

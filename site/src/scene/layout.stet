@@ -9,8 +9,8 @@ const counter_y = 256.0
 const line_y = 330.0
 const line_length = 125.0
 
-// Tourists come into sight this many seconds before they reach their places.
-const entrance_seconds = 4.0
+// How long a tourist takes to walk in along the aisle.
+const aisle_seconds = 4.0
 
 // For a person, it's the point between their feet.
 pub data Point { x: F64, y: F64 }
@@ -26,7 +26,7 @@ pub fn second_of(clock: F64) -> Int { clock.floor().to_int_clamped(0, minute) }
 
 pub fn place_point(level: Level, place: Place) -> Point {
   y = match place {
-    :door => 470.0
+    :door => 540.0
     :window(_) => line_y
     :tourist(_) => platform_y
   }
@@ -40,7 +40,7 @@ pub fn standing_point(level: Level, place: Place, who: Int) -> Point {
   row = F64(who / 2)
   middle = place_point(level, place)
   match place {
-    :door => middle.moved(side * 23.0, row * 26.0)
+    :door => middle.moved(side * 23.0, row * -66.0)
     :window(_) => middle.moved(side * 62.0, row * 36.0 - 6.0)
     :tourist(_) => middle.moved(side * 41.0, -52.0 - row * 14.0)
   }
@@ -80,10 +80,18 @@ pub fn person_point(level: Level, replay: Replay, clock: F64, who: Int) -> Point
   person_spot(level, replay, second, who).toward(next, clock - F64(second))
 }
 
+// The order in which to draw these selves, so that the nearer ones cover the farther.
+pub fn back_to_front(level: Level, replay: Replay, clock: F64, cast: [Int]) -> List<Int> {
+  cast.sorted_by(who => person_point(level, replay, clock, who).y.to_int_clamped(0, hall_height))
+}
+
+// Newcomers walk along behind the others, and step into the row in their last second.
 pub fn tourist_point(level: Level, clock: F64, tourist: Int) -> Point {
   early = F64(level.tourists[tourist].arrives) - clock
-  place_point(level, :tourist(tourist))
-    .toward(Point { x: -60.0, y: platform_y - 30.0 }, early / entrance_seconds)
+  spot = place_point(level, :tourist(tourist))
+  aisle = spot.moved(0.0, -74.0)
+  if early <= 1.0 { return spot.toward(aisle, early) }
+  aisle.toward(Point { x: -60.0, y: aisle.y }, (early - 1.0) / aisle_seconds)
 }
 
 fn papers_spot(level: Level, replay: Replay, second: Int, tourist: Int) -> Point {

@@ -2,8 +2,8 @@
 
 .playback-time {
   position: absolute;
-  left: 1.2%;
-  bottom: 16%;
+  right: 1.2%;
+  bottom: 27%;
   padding: 0.1em 0.4em;
   border-radius: 0.3em;
   background: var(--ink);

@@ -11,9 +11,6 @@ import ./layout { hall_height, second_of }
 // `you` is the self that's being played, and the rest are drawn as echoes. With none, all are you.
 pub view Scene(level: Level, replay: Replay, clock: F64, cast: [Int], you: Int?) {
   live station = replay.frames[second_of(clock)]
-  live back_to_front = cast.sorted_by(
-    who => layout.person_point(level, replay, clock, who).y.to_int_clamped(0, hall_height)
-  )
 
   <svg
     class="scene"
@@ -26,7 +23,7 @@ pub view Scene(level: Level, replay: Replay, clock: F64, cast: [Int], you: Int?)
       <Booth level={level} replay={replay} clock={clock} window={window}/>
     }
     <Platform level={level} replay={replay} clock={clock}/>
-    for who in @back_to_front {
+    for who in layout.back_to_front(level, replay, clock, cast) {
       <TeamMember level={level} replay={replay} clock={clock} who={who} you={you}/>
     }
     <Crowd level={level} replay={replay} clock={clock}/>
