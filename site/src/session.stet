@@ -49,7 +49,10 @@ pub fn cut(who: Int, second: Int) { @play.cut(who, second) }
 
 pub fn start_over() { @play.start_over() }
 
-pub fn resume() { @play.resume() }
+pub fn resume() {
+  @aim = none
+  @play.resume()
+}
 
 pub fn undo() { @play.undo() }
 

@@ -1,6 +1,7 @@
 // The line under the hall: what to do next, or what would come of the errand that's pointed at.
 import ../rules/errands { Errand, Outing }
 import ../rules/level { minute }
+import ../rules/papers { Stamp }
 import ../rules/replay { Replay }
 import ./game { Game, max_selves }
 import ./words
@@ -29,6 +30,10 @@ pub fn prompt(game: Game) -> Text {
   if game.phase is :departing { return farewell(game) }
   if game.phase is :rewinding { return "…and the minute begins again." }
   if game.is_solved() { return "Everyone catches the train!" }
+  if game.replay.flags().first() is some(flag) {
+    return "At {words.time(flag.second)}, {words.flag(game.level, flag)}"
+  }
+
   if is_recording_over(game) {
     return "You're looking at your own past. A new errand replaces all that you did from here on."
   }
@@ -49,12 +54,25 @@ fn farewell(game: Game) -> Text {
 fn with_papers(game: Game, tourist: Int) -> Text {
   owner = game.level.tourists[tourist]
   papers = game.replay.frames[game.cue()].papers[tourist]
-  next = owner.wants.filter(stamp => papers.are_ready_for(stamp)).map(stamp => stamp.title)
+  next = owner.wants.filter(stamp => papers.are_ready_for(stamp))
   if next.is_empty() {
     return "That's every stamp. Click {owner.name} to hand the papers back."
   }
 
-  "Click the {next.join(" or ")} window to get {words.papers(game.level, tourist)} stamped."
+  open = next.filter(window => arrival(game, window) <= game.level.hours(window).last_entry)
+  in_time = open.filter(window => arrival(game, window) + game.level.hours(window).takes < minute)
+  if not in_time.is_empty() {
+    "Click the {in_time.map(window => window.title).join(" or ")} window to get {words.papers(game.level, tourist)} stamped."
+  } else if open.is_empty() {
+    "You're too late to join the {next[0].title} line. These papers need a self who holds a place in it."
+  } else {
+    "There's no time for another stamp. Undo, and leave {owner.name} to your next self."
+  }
+}
+
+fn arrival(game: Game, window: Stamp) -> Int {
+  here = game.replay.frames[game.cue()].team[game.you].place
+  min(minute, game.cue() + game.level.time_to_reach(here, :window(window)))
 }
 
 fn with_free_hands(game: Game) -> Text {
@@ -62,11 +80,26 @@ fn with_free_hands(game: Game) -> Text {
     "Click a tourist to collect their papers, or a window to hold a place. The clock waits while you think."
   } else if game.tapes[game.you].is_blank() {
     "You're {words.number(game.you)} now. Click a tourist or a window, or an earlier self to pass papers."
+  } else if stranded(game) is some((tourist, who)) {
+    "{words.number(who)} is left holding {words.papers(game.level, tourist)}. Click that self to take them once it's done."
+  } else if game.day is :monday
+      and game.selves_used() == 1
+      and game.replay.frames[minute].count_aboard(game.level) == 1 {
+    "One is aboard, and there's no time for the other. End this minute, and come back as a new self."
   } else if game.selves_used() == max_selves {
     "The hall has no room for more of you. Click a number on the timeline to change what that self does."
   } else {
     "Your hands are free. Start another errand, or end this minute to bring in another self."
   }
+}
+
+// Papers that another self still has when the train leaves, and which self that is.
+fn stranded(game: Game) -> (Int, Int)? {
+  for tourist, papers in game.replay.frames[minute].papers {
+    if papers.holder is :me(who) and who != game.you { return (tourist, who) }
+  }
+
+  none
 }
 
 // The owner of the papers that you're carrying, or else the first tourist who is left on the

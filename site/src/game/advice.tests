@@ -40,6 +40,30 @@ test "the prompt leads through a tourist's stamps in order" {
   game.send(:queue(:passport))
   expect prompt(game) == "That's every stamp. Click Ada to hand the papers back."
   game.send(:visit(0))
+  expect prompt(game).starts_with("One is aboard, and there's no time for the other.")
   game.end_minute()
   expect prompt(game) == "The train leaves with 1 of 2 aboard…"
+}
+
+test "the prompt never sends you to a line that's shut, and reminds you of a place-holder" {
+  var game = Game(:wednesday, blank_tapes(), 0)
+  game.send(:queue(:visa))
+  game = Game(:wednesday, game.tapes, 1)
+  for errand in [Errand.visit(0), :queue(:photo), :queue(:passport)] { game.send(errand) }
+  expect prompt(game).starts_with("You're too late to join the Visa line.")
+  game.send(:meet(0))
+  expect prompt(game).starts_with("No. 1 is left holding Greta's papers.")
+}
+
+test "the prompt offers a window for just as long as there's time for it" {
+  var game = Game(:monday, blank_tapes(), 0)
+  game.send(:visit(0))
+  game.seek(each(4..=60))
+  expect prompt(game).starts_with("There's no time") == forecast(game, :queue(:photo)).is_trouble
+}
+
+test "a flag comes before any other advice" {
+  var game = second_minute()
+  game.send(:queue(:photo))
+  expect prompt(game).starts_with("At 0:09, No. 1 can't get Ada's papers stamped")
 }

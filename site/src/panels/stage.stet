@@ -11,6 +11,8 @@ import ../scene/soundtrack { Soundtrack }
 import ../session
 
 pub view Stage(play: Game) {
+  live is_flagged = not play.replay.flags().is_empty()
+
   <section class="stage panel" aria-label="The hall">
     <div class="picture" class.rewinding={play.phase is :rewinding}>
       <Scene
@@ -30,7 +32,7 @@ pub view Stage(play: Game) {
         <Targets play={play}/>
       </svg>
     </div>
-    <p class="advice" class.trouble={session.forecast?.is_trouble else false} role="status">
+    <p class="advice" class.trouble={session.forecast?.is_trouble else @is_flagged} role="status">
       {session.forecast?.text else advice.prompt(play)}
     </p>
     <Soundtrack level={play.level} replay={play.replay} second={play.second()}/>

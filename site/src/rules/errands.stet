@@ -114,7 +114,7 @@ fn Draft.meeting_at(self, second: Int, other: Int) -> Meeting? {
   station = @station_at(second)
   here = station.team[@you].place
   place = try station.team[other].reachable_at(second)
-  arrival = if place == here { @free } else { @free + @level.walk_time(here, place) }
+  arrival = @free + @level.time_to_reach(here, place)
   if place is :door or arrival > second { return none }
   if station.team[other].activity is :served(_, _, _) { return none }
 

@@ -46,3 +46,7 @@ pub fn Level.walk_time(self, from: Place, to: Place) -> Int {
   crossing = if (from is :window(_)) == (to is :window(_)) { 0 } else { 1 }
   max(1, along + crossing)
 }
+
+pub fn Level.time_to_reach(self, from: Place, to: Place) -> Int {
+  if from == to { 0 } else { @walk_time(from, to) }
+}
