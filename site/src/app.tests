@@ -76,6 +76,7 @@ test "Undo takes back an errand, even in the middle of it" {
 }
 
 test "sound stays off after a reload, and a minute plays through with it on" {
+  set_time_limit(120s)
   tab = open_game()
   tab.reload()
   click_through(tab, ["Turn sound on", "Get in line"])

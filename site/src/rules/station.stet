@@ -1,5 +1,5 @@
 // The station at one second, what can be done there, and how it moves on to the next second.
-import ./level { Level }
+import ./level { Level, Place }
 import ./obstacles { obstacle }
 import ./papers { Holder, Papers, Stamp }
 import ./person { Attempt, Person }
@@ -72,7 +72,15 @@ pub fn Station.attempt(edit self, level: Level, who: Int, action: Action) {
   spec before = old self
   spec flag = obstacle(before, level, who, action)
   claim @team[who].latest == Attempt { action, flag }
-  claim if flag is none { was_done(self, who, action) }
+  claim if flag is none {
+    was_done(self, who, action) and is_fair(before, level, who, action)
+  }
+
+  claim if action is :wait { @team[who].activity == before.team[who].activity }
+  claim if flag is not none {
+    @team[who].activity is :standing or @team[who].activity == before.team[who].activity
+  }
+
   claim @now == before.now and @team.size == before.team.size and @papers.size == before.papers.size
 
   // Nothing that one self does can move another, or take it out of its line.
@@ -112,6 +120,35 @@ spec fn was_done(station: Station, who: Int, action: Action) -> Bool {
   }
 }
 
+// Nobody jumps a queue, slips in outside a window's hours, or passes papers across the hall.
+spec fn is_fair(station: Station, level: Level, who: Int, action: Action) -> Bool {
+  actor = station.team[who]
+  match action {
+    :join(window) =>
+      actor.place == :window(window) and station.now <= level.hours(window).last_entry
+    :step_up(window, _) => station.now >= level.hours(window).opens
+      and actor.activity is :queuing(line, mine)
+      and line == window
+      and every rival in station.team {
+        match rival.activity {
+          :served(at, _, _) => at != window
+          :queuing(at, theirs) => at != window or mine <= theirs
+          else => true
+        }
+      }
+    :pass(tourist, from, to) =>
+      is_at(station, tourist, from, actor.place) and is_at(station, tourist, to, actor.place)
+    else => true
+  }
+}
+
+spec fn is_at(station: Station, tourist: Int, party: Holder, place: Place) -> Bool {
+  match party {
+    :owner => place == :tourist(tourist)
+    :me(who) => station.team[who].reachable_at(station.now) == place
+  }
+}
+
 // Moves the clock on a second. Walkers arrive, and clerks who have finished bring down their
 // stamps.
 pub fn Station.advance(edit self) {
@@ -120,6 +157,22 @@ pub fn Station.advance(edit self) {
     and @team.size == before.team.size
     and @papers.size == before.papers.size
   claim every who, person in @team { person.latest == before.team[who].latest }
+
+  // Nobody loses a place in line by the passing of time, or gains one.
+  claim every who, person in @team {
+    was = before.team[who]
+    person == was or (was.is_busy() and person.activity is :standing)
+  }
+
+  // A clerk who finishes does stamp papers that are ready.
+  claim every tourist, was in before.papers {
+    if was.holder is :me(who)
+        and before.team[who].activity is :served(window, _, until)
+        and until == @now
+        and was.are_ready_for(window) {
+      @papers[tourist].stamps.has(window)
+    }
+  }
 
   // Papers only gain the stamp of the window at which their holder is being served.
   claim every tourist, papers in @papers {
