@@ -26,10 +26,12 @@ pub live forecast = if @play.takes_orders() {
 pub fn point_at(errand: Errand?) { @aim = errand }
 
 pub fn send(errand: Errand) {
-  @aim = none
   @play.send(errand) catch refusal {
     toasts.show(words.refusal(@play.level, refusal), kind: :warning)
+    return
   }
+
+  @aim = none
 }
 
 // The second half of a double click is ignored, since it would hand papers straight back.

@@ -1,0 +1,42 @@
+import test_tabs { BrowserTab, css }
+import ../player { click_through, open_day, open_game, text_of }
+
+with test_tabs
+
+fn transform_of(tab: BrowserTab, target: Str) -> Text { tab.attribute(target, "transform") else "" }
+
+// No. 2 gets into the Visa line ahead of No. 1, and No. 3 hands it Greta's papers.
+fn open_crowded_line() -> BrowserTab {
+  tab = open_game()
+  open_day(tab, :wednesday)
+  click_through(tab, ["Wait 1 s", "Queue at Visa", "End this minute"])
+  click_through(tab, ["Queue at Visa", "End this minute"])
+  click_through(tab, ["Go to Greta", "Pass papers with No. 2"])
+  tab
+}
+
+test "a line is drawn in order of arrival, and papers in their holder's hand" {
+  tab = open_crowded_line()
+  tab.type("Time", "20")
+  expect transform_of(tab, css(".member[data-number='2']")) == "translate(900 330)"
+  expect transform_of(tab, css(".member[data-number='1']")) == "translate(876 392.5)"
+  expect transform_of(tab, css(".papers", text: "G")) == "translate(926 300)"
+  expect transform_of(tab, css(".dial .hand")) == "rotate(120)"
+}
+
+test "a flag goes up over a self at the second when its action fails" {
+  tab = open_crowded_line()
+  tab.type("Time", "33")
+  expect tab.count(css(".pennant")) == 0
+  tab.type("Time", "34")
+  expect tab.count(css(".member[data-number='1'] .pennant")) == 1
+}
+
+test "the reason for a refusal stays under the hall after the click" {
+  tab = open_game()
+  click_through(tab, ["Go to Ada"])
+  tab.hover("Go to Bruno")
+  tab.click("Go to Bruno")
+  expect text_of(tab, ".advice.trouble")
+    == "You can't collect Bruno's papers: No. 1 is already carrying Ada's papers."
+}
