@@ -1,12 +1,14 @@
 // When an action is impossible, and why.
 import ./level { Level, Place }
-import ./papers { Holder, Stamp, depends_on }
+import ./papers { Holder, Papers, Stamp, depends_on }
 import ./person { Cause }
 import ./station { Station }
 import ./tape { Action }
 
 // What would stop this self from doing this now, if anything.
 pub fn obstacle(station: Station, level: Level, who: Int, action: Action) -> Cause? {
+  // Every impossible action is flagged, and no other is.
+  claim (result is none) == is_possible(station, level, who, action)
   claim if result is some(cause) { is_true_cause(station, level, who, action, cause) }
 
   match action {
@@ -76,6 +78,67 @@ fn reach_obstacle(
   }
 }
 
+// All that an action takes. This reads the station's fields itself, so that a slip in a helper such
+// as `is_busy` or `ticket` can't change the rule along with the code.
+pub spec fn is_possible(station: Station, level: Level, who: Int, action: Action) -> Bool {
+  if action is :wait { return true }
+  actor = station.team[who]
+  if actor.activity is not :standing | :queuing(_, _) { return false }
+  match action {
+    :wait | :walk(_) => true
+    :join(window) =>
+      actor.place == :window(window) and station.now <= level.hours(window).last_entry
+    :step_up(window, named) => station.now >= level.hours(window).opens
+      and is_next_in_line(station, who, window)
+      and if named is some(tourist) { can_present(station.papers[tourist], who, window) }
+    :pass(tourist, from, to) => station.papers[tourist].holder == from
+      and not has_boarded(station, level, tourist)
+      and is_on_hand(station, level, tourist, from, actor.place)
+      and is_on_hand(station, level, tourist, to, actor.place)
+      and (to is :owner or every papers in station.papers { papers.holder != to })
+  }
+}
+
+spec fn is_next_in_line(station: Station, who: Int, window: Stamp) -> Bool {
+  :queuing(line, mine) = station.team[who].activity else return false
+  line == window
+    and mine < station.now
+    and every other, rival in station.team {
+      match rival.activity {
+        :queuing(at, theirs) | :served(at, theirs, _) =>
+          at != window or mine < theirs or (mine == theirs and who <= other)
+        else => true
+      }
+    }
+}
+
+spec fn can_present(papers: Papers, who: Int, window: Stamp) -> Bool {
+  papers.holder == :me(who)
+    and not papers.stamps.has(window)
+    and every earlier: Stamp {
+      if depends_on(window, earlier) { papers.stamps.has(earlier) }
+    }
+}
+
+spec fn has_boarded(station: Station, level: Level, tourist: Int) -> Bool {
+  papers = station.papers[tourist]
+  papers.holder is :owner
+    and every stamp in level.tourists[tourist].wants { papers.stamps.has(stamp) }
+}
+
+// Whether someone can give or take a tourist's papers at this place.
+spec fn is_on_hand(station: Station, level: Level, tourist: Int, party: Holder, here: Place) -> Bool {
+  :me(who) = party else {
+    return here == :tourist(tourist) and level.tourists[tourist].arrives <= station.now
+  }
+
+  match station.team[who].activity {
+    :standing | :queuing(_, _) => station.team[who].place == here
+    :walking(from, since, _) => from == here and since == station.now
+    :served(_, _, _) => false
+  }
+}
+
 // A flag never misleads: what it says is so, and has to do with the action that it's on.
 spec fn is_true_cause(
   station: Station,
@@ -95,7 +158,7 @@ spec fn is_true_cause(
     (:step_up(window, _), :behind(other)) => other != who
       and team[other].ticket(window) is some(theirs)
       and actor.ticket(window) is some(mine)
-      and theirs <= mine
+      and (theirs < mine or (theirs == mine and other < who))
     (:step_up(_, some(i)), :held_by(holder)) => papers[i].holder == holder and holder != :me(who)
     (:step_up(window, some(i)), :already_has(stamp)) =>
       stamp == window and papers[i].stamps.has(stamp)

@@ -103,3 +103,30 @@ test "papers can't be taken off the counter, but can be caught as their holder s
   station.advance()
   expect flag_for(edit station, 1, :pass(0, :me(0), :me(1))) == :absent(:me(0))
 }
+
+test "a self can't step up for named papers that someone else holds" {
+  var station = with_adas_papers()
+  carry_out(edit station, 1, [:walk(:window(:photo)), :join(:photo)])
+  (tourist, holder) = each((0, Holder.me(0)), (1, Holder.owner))
+  expect flag_for(edit station, 1, :step_up(:photo, tourist)) == :held_by(holder)
+  expect station.line(:photo) == []
+}
+
+test "a self that's walking or being served can't start anything else, and carries on" {
+  var station = with_adas_papers()
+  carry_out(edit station, 1, [:walk(:window(:photo))])
+  carry_out(edit station, 0, [:walk(:window(:photo)), :join(:photo)])
+  expect flag_for(edit station, 0, each(Action.walk(:window(:exit)), :step_up(:photo, 0))) is none
+  station.advance()
+  was = copy station.team[0]
+  action = each(Action.walk(:door), :join(:photo), :step_up(:photo, 0), :pass(0, :me(0), :me(1)))
+  expect flag_for(edit station, 0, action) == :busy
+  expect station.team[0].activity == was.activity and station.team[0].place == was.place
+}
+
+test "nobody steps up in the second in which they join" {
+  var station = Station(quiet_day, 1)
+  carry_out(edit station, 0, [:walk(:window(:photo))])
+  station.attempt(quiet_day, 0, :join(:photo))
+  expect flag_for(edit station, 0, :step_up(:photo, none)) == :busy
+}
