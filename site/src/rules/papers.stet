@@ -49,6 +49,12 @@ pub fn Papers.missing_for(self, stamp: Stamp) -> Stamp? {
 }
 
 pub fn Papers.are_ready_for(self, stamp: Stamp) -> Bool {
+  spec has_all_it_needs = every earlier: Stamp {
+    if depends_on(stamp, earlier) { @stamps.has(earlier) }
+  }
+
+  claim result == (has_all_it_needs and not @stamps.has(stamp))
+
   not @stamps.has(stamp) and @missing_for(stamp) is none
 }
 

@@ -2,7 +2,7 @@
 import ./level { Level, Place }
 import ./obstacles { obstacle }
 import ./papers { Holder, Papers, Stamp }
-import ./person { Attempt, Person }
+import ./person { Activity, Attempt, Person }
 import ./tape { Action }
 
 pub type Station {
@@ -70,15 +70,20 @@ pub fn Station.line(self, window: Stamp) -> List<Int> {
 // Does the action exactly as it's given, or else flags it and says why.
 pub fn Station.attempt(edit self, level: Level, who: Int, action: Action) {
   spec before = old self
+  spec actor = before.team[who]
   spec flag = obstacle(before, level, who, action)
   claim @team[who].latest == Attempt { action, flag }
   claim if flag is none {
     was_done(self, who, action) and is_fair(before, level, who, action)
   }
 
-  claim if action is :wait { @team[who].activity == before.team[who].activity }
+  // Only a walk moves a self, and a walk or a turn takes as long as the level says.
+  claim @team[who].place == if flag is none and action is :walk(to) { to } else { actor.place }
+  claim if flag is none { has_begun(@team[who].activity, actor, level, action, @now) }
+
+  // A flagged self steps out of any line that it's waiting in, but finishes a walk or a turn.
   claim if flag is not none {
-    @team[who].activity is :standing or @team[who].activity == before.team[who].activity
+    @team[who].activity == if actor.activity is :queuing(_, _) { :standing } else { actor.activity }
   }
 
   claim @now == before.now and @team.size == before.team.size and @papers.size == before.papers.size
@@ -117,6 +122,29 @@ spec fn was_done(station: Station, who: Int, action: Action) -> Bool {
     :join(window) => person.activity == :queuing(window, station.now)
     :step_up(window, _) => person.is_served_at(window)
     :pass(tourist, _, to) => station.papers[tourist].holder == to
+  }
+}
+
+// Whether `activity` is what comes of `actor` starting this action now.
+spec fn has_begun(
+  activity: Activity,
+  actor: Person,
+  level: Level,
+  action: Action,
+  now: Int,
+) -> Bool {
+  match action {
+    :wait => activity == actor.activity
+    :walk(to) => activity is :walking(from, since, until)
+      and from == actor.place
+      and since == now
+      and until == now + level.walk_time(from, to)
+    :join(window) => activity == :queuing(window, now)
+    :step_up(window, _) => activity is :served(at, joined, until)
+      and at == window
+      and actor.activity == :queuing(window, joined)
+      and until == now + level.hours(window).takes
+    :pass(_, _, _) => activity is :standing
   }
 }
 
@@ -162,6 +190,27 @@ pub fn Station.advance(edit self) {
   claim every who, person in @team {
     was = before.team[who]
     person == was or (was.is_busy() and person.activity is :standing)
+  }
+
+  // A walk or a turn ends when it's due and no sooner, and a walker arrives where it was going.
+  claim every who, person in @team {
+    was = before.team[who]
+    is_due = was.activity is :walking(_, _, until) | :served(_, _, until) and until <= @now
+    person.place == was.place and person.activity == if is_due { :standing } else { was.activity }
+  }
+
+  // Papers are stamped when their holder leaves the counter, if they're ready, and at no other
+  // time.
+  claim every tourist, papers in @papers {
+    was = before.papers[tourist]
+    if was.holder is :me(who)
+        and before.team[who].activity is :served(window, _, _)
+        and @team[who].activity is not :served(_, _, _)
+        and was.are_ready_for(window) {
+      papers.stamps == was.stamps + [window]
+    } else {
+      papers.stamps == was.stamps
+    }
   }
 
   // A clerk who finishes does stamp papers that are ready.

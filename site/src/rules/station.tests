@@ -130,3 +130,16 @@ test "nobody steps up in the second in which they join" {
   station.attempt(quiet_day, 0, :join(:photo))
   expect flag_for(edit station, 0, :step_up(:photo, none)) == :busy
 }
+
+test "a turn lasts its full time, and the stamp comes down as it ends" {
+  var station = with_adas_papers()
+  carry_out(edit station, 0, [:walk(:window(:photo)), :join(:photo)])
+  station.attempt(quiet_day, 0, :step_up(:photo, 0))
+  for _ in 0..4 {
+    expect station.team[0].activity == :served(:photo, 8, 13) and station.papers[0].stamps == []
+    station.advance()
+  }
+
+  expect station.team[0].activity == :standing and station.team[0].place == :window(:photo)
+  expect station.papers[0].stamps == [:photo]
+}
