@@ -101,23 +101,19 @@ pub spec fn is_possible(station: Station, level: Level, who: Int, action: Action
 
 spec fn is_next_in_line(station: Station, who: Int, window: Stamp) -> Bool {
   :queuing(line, mine) = station.team[who].activity else return false
-  line == window
-    and mine < station.now
-    and every other, rival in station.team {
-      match rival.activity {
-        :queuing(at, theirs) | :served(at, theirs, _) =>
-          at != window or mine < theirs or (mine == theirs and who <= other)
-        else => true
-      }
+  line == window and mine < station.now and every other, rival in station.team {
+    match rival.activity {
+      :queuing(at, theirs) | :served(at, theirs, _) =>
+        at != window or mine < theirs or (mine == theirs and who <= other)
+      else => true
     }
+  }
 }
 
 spec fn can_present(papers: Papers, who: Int, window: Stamp) -> Bool {
-  papers.holder == :me(who)
-    and not papers.stamps.has(window)
-    and every earlier: Stamp {
-      if depends_on(window, earlier) { papers.stamps.has(earlier) }
-    }
+  papers.holder == :me(who) and not papers.stamps.has(window) and every earlier: Stamp {
+    if depends_on(window, earlier) { papers.stamps.has(earlier) }
+  }
 }
 
 spec fn has_boarded(station: Station, level: Level, tourist: Int) -> Bool {
@@ -127,15 +123,20 @@ spec fn has_boarded(station: Station, level: Level, tourist: Int) -> Bool {
 }
 
 // Whether someone can give or take a tourist's papers at this place.
-spec fn is_on_hand(station: Station, level: Level, tourist: Int, party: Holder, here: Place) -> Bool {
-  :me(who) = party else {
-    return here == :tourist(tourist) and level.tourists[tourist].arrives <= station.now
-  }
-
-  match station.team[who].activity {
-    :standing | :queuing(_, _) => station.team[who].place == here
-    :walking(from, since, _) => from == here and since == station.now
-    :served(_, _, _) => false
+spec fn is_on_hand(
+  station: Station,
+  level: Level,
+  tourist: Int,
+  party: Holder,
+  here: Place,
+) -> Bool {
+  match party {
+    :owner => here == :tourist(tourist) and level.tourists[tourist].arrives <= station.now
+    :me(who) => match station.team[who].activity {
+      :standing | :queuing(_, _) => station.team[who].place == here
+      :walking(from, since, _) => from == here and since == station.now
+      :served(_, _, _) => false
+    }
   }
 }
 

@@ -1,7 +1,7 @@
 // Plays every self's tape together, from the top of the minute until the train leaves.
 import ./level { Level, minute }
 import ./person { Cause }
-import ./station { Station }
+import ./station { Station, is_top_of_minute }
 import ./tape { Action, Tape }
 
 pub data Flag { second: Int, who: Int, action: Action, cause: Cause }
@@ -9,10 +9,18 @@ pub data Flag { second: Int, who: Int, action: Action, cause: Cause }
 // There's a frame for the start of each second, and one more for the train's departure.
 pub type Replay { pub readonly frames: List<Station> }
   claim @frames.size == minute + 1
+  claim every second, frame in @frames { frame.now == second }
 
 pub fn Replay.new(level: Level, tapes: [Tape]) -> Replay {
   // In every second, every self tries just what's on its tape, whatever the others have done.
   claim every second in 0..minute { has_played(result.frames[second + 1], tapes, second) }
+
+  // The minute starts afresh, and nothing happens in it but the selves' turns and the clock's
+  // ticks.
+  claim is_top_of_minute(result.frames[0], level, tapes.size)
+  claim every second in 0..minute {
+    follows(result.frames[second], result.frames[second + 1], level, tapes)
+  }
 
   var station = Station(level, tapes.size)
   var frames: List<Station> = [station]
@@ -21,6 +29,10 @@ pub fn Replay.new(level: Level, tapes: [Tape]) -> Replay {
       and station.team.size == tapes.size
       and frames.size == second + 1
     invariant every earlier in 0..second { has_played(frames[earlier + 1], tapes, earlier) }
+    invariant is_top_of_minute(frames[0], level, tapes.size) and frames[second] == station
+    invariant every earlier in 0..second {
+      follows(frames[earlier], frames[earlier + 1], level, tapes)
+    }
 
     take_turns(edit station, level, tapes)
     station.advance()
@@ -36,14 +48,59 @@ spec fn has_played(station: Station, tapes: [Tape], second: Int) -> Bool {
     and every who in 0..tapes.size { station.team[who].latest.action == tapes[who].at(second) }
 }
 
+spec fn follows(frame: Station, next: Station, level: Level, tapes: [Tape]) -> Bool {
+  any acted: Station {
+    are_turns_taken(frame, acted, level, tapes) and next == advanced(acted)
+  }
+}
+
+// The station before each self's turn in one second, and after the last.
+spec data Turns { moments: List<Station> }
+
+// Each self makes one attempt, on the station as the selves with lower numbers have left it.
+spec fn are_turns_taken(before: Station, after: Station, level: Level, tapes: [Tape]) -> Bool {
+  any turns: Turns {
+    is_turn_by_turn(turns, level, tapes, before.now)
+      and turns.moments[0] == before
+      and turns.moments[tapes.size] == after
+  }
+}
+
+spec fn is_turn_by_turn(turns: Turns, level: Level, tapes: [Tape], second: Int) -> Bool {
+  turns.moments.size == tapes.size + 1 and every who, tape in tapes {
+    turns.moments[who + 1] == attempted(turns.moments[who], level, who, tape.at(second))
+  }
+}
+
+// A claim can't call a method that edits, so it names the station's two steps by these.
+fn attempted(take station: Station, level: Level, who: Int, action: Action) -> Station {
+  station.attempt(level, who, action)
+  station
+}
+
+fn advanced(take station: Station) -> Station {
+  station.advance()
+  station
+}
+
 // Within a second, the earlier selves act first.
 pub fn take_turns(edit station: Station, level: Level, tapes: [Tape]) {
+  claim are_turns_taken(old station, station, level, tapes)
   claim station.now == old station.now and station.team.size == old station.team.size
   claim every who in 0..tapes.size {
     station.team[who].latest.action == tapes[who].at(station.now)
   }
 
-  for who, tape in tapes { station.attempt(level, who, tape.at(station.now)) }
+  spec var moments: List<Station> = [station]
+  for who, tape in tapes {
+    invariant is_turn_by_turn(Turns { moments }, level, tapes[..who], station.now)
+    invariant moments[0] == old station and moments[who] == station
+
+    station.attempt(level, who, tape.at(station.now))
+    spec moments += [station]
+  }
+
+  prove is_turn_by_turn(Turns { moments }, level, tapes, station.now)
 }
 
 // Every action that was impossible, in order of time.

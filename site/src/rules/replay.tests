@@ -50,3 +50,11 @@ test "one flag spoils the day, even with everyone aboard" {
   expect replay.flags().map(flag => (flag.who, flag.cause)) == [(1, :behind(0))]
   expect replay.boards_at(one_tourist, 0) == 18 and not replay.is_success(one_tourist)
 }
+
+test "of two selves who reach for the same papers in one second, the lower number gets them" {
+  grab = tape_of([(0, :walk(:tourist(0))), (3, :pass(0, :owner, :me(1)))])
+  replay = Replay(one_tourist, [round_trip, grab])
+  expect replay.frames[4].papers[0].holder == :me(0)
+  expect replay.flags().map(flag => (flag.second, flag.who, flag.cause))
+    == [(3, 1, :held_by(:me(0)))]
+}

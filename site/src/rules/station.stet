@@ -30,11 +30,28 @@ spec fn is_in_turn(person: Person, who: Int, rival: Person, other: Int) -> Bool 
 }
 
 pub fn Station.new(level: Level, team_size: Size) -> Station {
+  claim is_top_of_minute(result, level, team_size)
+
   Station {
     now: 0,
     team: List.filled(team_size, Person {}),
     papers: List.filled(level.tourists.size, Papers()),
   }
+}
+
+// Every self is at the door, and every tourist has their own papers, with no stamps yet.
+pub spec fn is_top_of_minute(station: Station, level: Level, team_size: Int) -> Bool {
+  is_team_fresh = every person in station.team {
+    person.place is :door
+      and person.activity is :standing
+      and person.latest == Attempt { action: :wait, flag: none }
+  }
+
+  station.now == 0
+    and station.team.size == team_size
+    and is_team_fresh
+    and station.papers.size == level.tourists.size
+    and every papers in station.papers { papers.holder is :owner and papers.stamps.is_empty() }
 }
 
 pub fn Station.carried_by(self, who: Int) -> Int? {
