@@ -1,6 +1,7 @@
 // Plays every self's tape together, from the top of the minute until the train leaves.
 import ./level { Level, minute }
-import ./person { Cause }
+import ./papers { Holder }
+import ./person { Cause, Person }
 import ./station { Station, is_top_of_minute }
 import ./tape { Action, Tape }
 
@@ -22,6 +23,11 @@ pub fn Replay.new(level: Level, tapes: [Tape]) -> Replay {
     follows(result.frames[second], result.frames[second + 1], level, tapes)
   }
 
+  // Papers never go astray, lose a stamp, or get one from a window that their holder isn't at.
+  claim every second in 0..minute {
+    are_papers_safe(result.frames[second], result.frames[second + 1])
+  }
+
   var station = Station(level, tapes.size)
   var frames: List<Station> = [station]
   for second in 0..minute {
@@ -33,6 +39,8 @@ pub fn Replay.new(level: Level, tapes: [Tape]) -> Replay {
     invariant every earlier in 0..second {
       follows(frames[earlier], frames[earlier + 1], level, tapes)
     }
+
+    invariant every earlier in 0..second { are_papers_safe(frames[earlier], frames[earlier + 1]) }
 
     take_turns(edit station, level, tapes)
     station.advance()
@@ -46,6 +54,27 @@ spec fn has_played(station: Station, tapes: [Tape], second: Int) -> Bool {
   station.now == second + 1
     and station.team.size == tapes.size
     and every who in 0..tapes.size { station.team[who].latest.action == tapes[who].at(second) }
+}
+
+spec fn are_papers_safe(frame: Station, next: Station) -> Bool {
+  next.papers.size == frame.papers.size and every tourist, papers in next.papers {
+    was = frame.papers[tourist]
+    is_stamped_in_person = papers.holder is :me(who)
+      and next.team.get(who) is some(holder)
+      and holder.place is :window(window)
+      and papers.stamps == was.stamps + [window]
+    (papers.holder == was.holder or was_passed(next.team, tourist, papers.holder))
+      and (papers.stamps == was.stamps or is_stamped_in_person)
+  }
+}
+
+spec fn was_passed(team: [Person], tourist: Int, holder: Holder) -> Bool {
+  any person in team {
+    person.latest.flag is none
+      and person.latest.action is :pass(papers, _, to)
+      and papers == tourist
+      and to == holder
+  }
 }
 
 spec fn follows(frame: Station, next: Station, level: Level, tapes: [Tape]) -> Bool {
@@ -91,10 +120,23 @@ pub fn take_turns(edit station: Station, level: Level, tapes: [Tape]) {
     station.team[who].latest.action == tapes[who].at(station.now)
   }
 
+  claim station.papers.size == old station.papers.size
+  claim every tourist, papers in station.papers {
+    was = (old station).papers[tourist]
+    papers.stamps == was.stamps
+      and (papers.holder == was.holder or was_passed(station.team, tourist, papers.holder))
+  }
+
   spec var moments: List<Station> = [station]
   for who, tape in tapes {
     invariant is_turn_by_turn(Turns { moments }, level, tapes[..who], station.now)
     invariant moments[0] == old station and moments[who] == station
+    invariant who <= station.team.size and station.papers.size == old station.papers.size
+    invariant every tourist, papers in station.papers {
+      was = (old station).papers[tourist]
+      papers.stamps == was.stamps
+        and (papers.holder == was.holder or was_passed(station.team[..who], tourist, papers.holder))
+    }
 
     station.attempt(level, who, tape.at(station.now))
     spec moments += [station]

@@ -18,6 +18,12 @@ pub type Station {
   claim every person in @team {
     if person.activity is :served(_, joined, _) { joined < @now }
   }
+  // Nobody holds a place, or is served, from across the hall.
+  claim every person in @team {
+    if person.activity is :queuing(window, _) | :served(window, _, _) {
+      person.place == :window(window)
+    }
+  }
   // A self carries one tourist's papers at most.
   claim every i, a in @papers {
     every j, b in @papers { i == j or a.holder is :owner or a.holder != b.holder }
