@@ -147,6 +147,17 @@ pub fn take_turns(edit station: Station, level: Level, tapes: [Tape]) {
 
 // Every action that was impossible, in order of time.
 pub fn Replay.flags(self) -> List<Flag> {
+  // The list leaves out no flag, and makes none up.
+  claim every frame in @frames {
+    every who, person in frame.team {
+      if person.latest.flag is not none {
+        any flag in result { flag.second + 1 == frame.now and flag.who == who }
+      }
+    }
+  }
+
+  claim every flag in result { was_raised(@frames, flag) }
+
   var flags = List<Flag>()
   for frame in @frames {
     for who, person in frame.team {
@@ -156,6 +167,14 @@ pub fn Replay.flags(self) -> List<Flag> {
   }
 
   flags
+}
+
+// An attempt is recorded in the frame that follows its second.
+spec fn was_raised(frames: [Station], flag: Flag) -> Bool {
+  frames.get(flag.second + 1) is some(frame)
+    and frame.team.get(flag.who) is some(person)
+    and person.latest.action == flag.action
+    and person.latest.flag == flag.cause
 }
 
 // The first second, from this one on, at which a self is neither walking nor being served.

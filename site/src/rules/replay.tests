@@ -58,3 +58,10 @@ test "of two selves who reach for the same papers in one second, the lower numbe
   expect replay.flags().map(flag => (flag.second, flag.who, flag.cause))
     == [(3, 1, :held_by(:me(0)))]
 }
+
+test "flags are listed by time and then by number, from the first second to the last" {
+  first = tape_of([(5, :join(:exit)), (59, :join(:exit))])
+  second = tape_of([(0, :join(:exit)), (5, :join(:exit))])
+  expect Replay(one_tourist, [first, second]).flags().map(flag => (flag.second, flag.who))
+    == [(0, 1), (5, 0), (5, 1), (59, 0)]
+}

@@ -82,8 +82,29 @@ pub fn Station.count_stamps(self) -> Int { @papers.sum(papers => papers.stamps.s
 // Those who are in a window's line, from the counter back. Of two who joined in the same second,
 // the earlier self is first.
 pub fn Station.line(self, window: Stamp) -> List<Int> {
+  claim every who, person in @team { result.has(who) == (person.ticket(window) is not none) }
+  claim every who in result { 0 <= who < @team.size }
+  claim every at in 1..result.size {
+    (ahead, behind) = (result[at - 1], result[at])
+    @team[ahead].ticket(window) is some(first)
+      and @team[behind].ticket(window) is some(second)
+      and (first < second or (first == second and ahead < behind))
+  }
+
   var tickets = List<(Int, Int)>()
   for who, person in @team {
+    invariant every ticket in tickets {
+      0 <= ticket.1 < who and @team[ticket.1].ticket(window) == ticket.0
+    }
+
+    invariant every earlier in 0..who {
+      if @team[earlier].ticket(window) is some(joined) { tickets.has((joined, earlier)) }
+    }
+
+    invariant every i, a in tickets {
+      every j, b in tickets { i == j or a.1 != b.1 }
+    }
+
     if person.ticket(window) is some(joined) { tickets.push((joined, who)) }
   }
 
