@@ -28,11 +28,18 @@ pub type Game {
   pub readonly phase: Phase = :paused,
   history: undo.History<Snapshot>,
 }
+  // The win, the flags and the stars are read from the replay, so it's never out of date.
+  claim @level == @day.level()
+  claim @replay == Replay(@level, @tapes)
+  // The finale is only reached with tapes that win.
+  claim if @phase is :won { @replay.is_success(@level) }
 
 pub fn blank_tapes() -> List<Tape> { List.filled(max_selves, Tape {}) }
 
 // Picks up where `you` left off.
 pub fn Game.new(day: Day, take tapes: List<Tape>, you: Int) -> Game {
+  claim result.day == day and result.tapes == tapes and result.you == you
+
   level = day.level()
   replay = Replay(level, tapes)
   var game = Game { day, level, tapes, replay, you, history: undo.History<Snapshot>.new() }
@@ -42,7 +49,11 @@ pub fn Game.new(day: Day, take tapes: List<Tape>, you: Int) -> Game {
 
 pub fn Game.second(self) -> Int { @clock.floor().to_int_clamped(0, minute) }
 
-pub fn Game.is_solved(self) -> Bool { @replay.is_success(@level) }
+pub fn Game.is_solved(self) -> Bool {
+  claim result == Replay(@day.level(), @tapes).is_success(@day.level())
+
+  @replay.is_success(@level)
+}
 
 pub fn Game.selves_used(self) -> Int { @tapes.count(tape => not tape.is_blank()) }
 
@@ -104,6 +115,9 @@ pub fn Game.toggle_clock(edit self) {
 }
 
 pub fn Game.end_minute(edit self) {
+  // Tapes that win do get their finale.
+  claim if old @phase is :paused | :waiting { (@phase is :won) == @is_solved() }
+
   if not @takes_orders() { return }
   if @is_solved() {
     @phase = :won
@@ -177,8 +191,9 @@ fn Game.remember(edit self, second: Int) {
 }
 
 fn Game.restore(edit self, snapshot: Snapshot) {
+  // This leaves the finale first, since the tapes that come back may not win.
+  @stop_at(snapshot.second)
   @tapes = snapshot.tapes
   @replay = Replay(@level, @tapes)
   @you = snapshot.you
-  @stop_at(snapshot.second)
 }

@@ -79,3 +79,18 @@ test "the day is won once the last errand has played out, and a stray click can'
   game.undo()
   expect game.is_solved()
 }
+
+test "undoing the winning errand leaves the finale, and a cut takes the win away" {
+  var game = monday()
+  play(edit game, [:visit(0), :queue(:photo), :queue(:passport), :visit(0)])
+  next_minute(edit game)
+  play(edit game, [:visit(1), :queue(:photo), :queue(:passport), :queue(:visa), :visit(1)])
+  game.undo()
+  expect game.phase == :paused and not game.is_solved()
+  play(edit game, [:visit(1)])
+  expect game.phase == :won
+  game.resume()
+  game.cut(0, 30)
+  game.end_minute()
+  expect game.phase == :departing and game.replay.boards_at(game.level, 0) is none
+}
