@@ -33,6 +33,9 @@ pub type Game {
   claim @replay == Replay(@level, @tapes)
   // The finale is only reached with tapes that win.
   claim if @phase is :won { @replay.is_success(@level) }
+  // Nothing else changes a recording, whatever is added later.
+  claim every pub method except [send, cut, start_over, undo] { @tapes == old @tapes }
+  claim every pub method { @day == old @day }
 
 pub fn blank_tapes() -> List<Tape> { List.filled(max_selves, Tape {}) }
 
@@ -78,8 +81,13 @@ pub fn Game.cue(self) -> Int {
 
 pub fn Game.send(edit self, errand: Errand) {
   // Only your own tape is ever recorded on.
+  claim @you == old @you and @tapes.size == old @tapes.size
   claim every who, tape in @tapes { who == @you or tape == (old @tapes)[who] }
   claim if fails { identical(self, old self) }
+  claim if not old @takes_orders() { identical(self, old self) }
+
+  // And all that you did before the errand stays on it.
+  claim every who, tape in @tapes { tape.agrees_before(old @cue(), (old @tapes)[who]) }
 
   if not @takes_orders() { return }
   outing = errands.plan(@level, @tapes, @you, @cue(), errand)
@@ -91,7 +99,13 @@ pub fn Game.send(edit self, errand: Errand) {
 
 // Cuts a self's tape short. If it's your own, you carry on from its new end.
 pub fn Game.cut(edit self, who: Int, second: Size) {
+  claim @tapes.size == old @tapes.size
   claim every other, tape in @tapes { other == who or tape == (old @tapes)[other] }
+  claim if old @takes_orders() {
+    @tapes[who].is_cut_from((old @tapes)[who], second)
+  } else {
+    identical(self, old self)
+  }
 
   if not @takes_orders() { return }
   @remember(@cue())
@@ -128,6 +142,8 @@ pub fn Game.end_minute(edit self) {
 }
 
 pub fn Game.start_over(edit self) {
+  claim @tapes.size == max_selves and every tape in @tapes { tape.actions.is_empty() }
+
   @remember(@cue())
   @restore(Snapshot { tapes: blank_tapes(), you: 0, second: 0 })
 }

@@ -18,6 +18,8 @@ pub data Outing { tape: Tape, place: Place, deed: Action, starts: Int, acts: Int
 
 // Plans an errand for the self `you`, in place of whatever it did from the second `from` on.
 pub fn plan(level: Level, tapes: [Tape], you: Int, from: Int, errand: Errand) -> Outing {
+  claim if succeeds { result.tape.agrees_before(from, tapes[you]) }
+
   var draft = Draft(level, tapes, you, from)
   match errand {
     :visit(tourist) => draft.visit(tourist)
@@ -28,6 +30,13 @@ pub fn plan(level: Level, tapes: [Tape], you: Int, from: Int, errand: Errand) ->
 
 // `free` is the first second after all that has been recorded so far.
 type Draft { level: Level, tapes: List<Tape>, you: Int, replay: Replay, starts: Int, free: Int }
+  claim @starts <= @free and 0 <= @you < @tapes.size
+  // No step of an errand records over what came before it.
+  claim every method {
+    @you == old @you
+      and @starts == old @starts
+      and @tapes[@you].agrees_before(@starts, old @tapes[@you])
+  }
 
 fn Draft.new(level: Level, take tapes: List<Tape>, you: Int, from: Int) -> Draft {
   tapes[you].actions.truncate(from)
@@ -56,6 +65,8 @@ fn Draft.first_chance(self, action: Action) -> Int? {
 }
 
 fn Draft.record(edit self, second: Int, action: Action) {
+  proved require second >= @starts
+
   if second >= minute { fail Refusal.out_of_time }
   if @obstacle_at(second, action) is some(cause) { fail Refusal.blocked(action, cause) }
   @tapes[@you].record(second, action)
@@ -68,6 +79,8 @@ fn Draft.go_to(edit self, place: Place) {
 }
 
 fn Draft.finish(edit self, second: Int, deed: Action) -> Outing {
+  proved require second >= @starts
+
   @record(second, deed)
   place = @replay.frames[second].team[@you].place
   Outing { tape: @tapes[@you], place, deed, starts: @starts, acts: second, ends: @free }

@@ -14,7 +14,15 @@ pub type Action =
 // The action that's begun in each second, from the top of the minute.
 pub data Tape { actions: List<Action> = [] }
 
-pub fn Tape.at(self, second: Int) -> Action { @actions.get(second) else :wait }
+pub fn Tape.at(self, second: Int) -> Action {
+  claim result == if 0 <= second < @actions.size { @actions[second] } else { :wait }
+
+  @actions.get(second) else :wait
+}
+
+pub spec fn Tape.agrees_before(self, second: Int, other: Tape) -> Bool {
+  every earlier in 0..second { @at(earlier) == other.at(earlier) }
+}
 
 pub fn Tape.is_blank(self) -> Bool { @actions.all(action => action is :wait) }
 
@@ -30,7 +38,20 @@ pub fn Tape.record(edit self, second: Size, action: Action) {
 // Drops all from this second on, and any walk or wait in line that only led up to it. A self that
 // joined a line and never stepped up would block it.
 pub fn Tape.cut(edit self, second: Size) {
+  claim @is_cut_from(old self, second)
+
   @actions.truncate(second)
   last_deed = @actions.find_last_where(action => action is :step_up(_, _) | :pass(_, _, _))
   @actions.truncate(last_deed.map(at => at + 1) else 0)
 }
+
+// What's left is the start of the tape, up to and including its last turn or pass before the cut.
+pub spec fn Tape.is_cut_from(self, whole: Tape, second: Int) -> Bool {
+  kept = @actions.size
+  kept <= second
+    and @agrees_before(kept, whole)
+    and (kept == 0 or is_deed(@actions[kept - 1]))
+    and every dropped in kept..second { not is_deed(whole.at(dropped)) }
+}
+
+spec fn is_deed(action: Action) -> Bool { action is not :wait | :walk(_) | :join(_) }
