@@ -26,6 +26,20 @@ fn Progress.record_of(self, day: Day) -> Record? {
 }
 
 pub fn Progress.note(edit self, game: Game) {
+  // A best result only comes from a win on that day, and is never lost or made worse.
+  spec earlier = (old self).best(game.day)
+  claim if game.is_solved() {
+    @best(game.day) is some(fewest) and fewest == min(game.selves_used(), earlier else max_selves)
+  } else {
+    @best(game.day) == earlier
+  }
+
+  claim every day: Day {
+    day == game.day or @record_of(day) == (old self).record_of(day)
+  }
+
+  claim @record_of(game.day) is some(kept) and kept.tapes == game.tapes and kept.you == game.you
+
   var best = @best(game.day)
   if game.is_solved() { best = min(game.selves_used(), best else max_selves) }
   @today = game.day
@@ -35,6 +49,9 @@ pub fn Progress.note(edit self, game: Game) {
 
 // A record that doesn't fit its day, as after an edit by hand, gives way to a fresh start.
 pub fn Progress.game(self, day: Day) -> Game {
+  claim result.day == day
+  claim if @record_of(day) is some(record) and record.fits() { result.tapes == record.tapes }
+
   if @record_of(day) is some(record) and record.fits() {
     return Game(day, record.tapes, record.you)
   }
