@@ -1,3 +1,7 @@
+import ./advice
+import ./progress { Progress }
+import ./solutions { solution }
+
 fn monday() -> Game { Game(:monday, blank_tapes(), 0) }
 
 fn settle(edit game: Game) {
@@ -93,4 +97,74 @@ test "undoing the winning errand leaves the finale, and a cut takes the win away
   game.cut(0, 30)
   game.end_minute()
   expect game.phase == :departing and game.replay.boards_at(game.level, 0) is none
+}
+
+type Click =
+  | send(u8)
+  | cut(who: u8, second: u8)
+  | take_over(u8)
+  | seek(u8)
+  | toggle_clock
+  | end_minute
+  | start_over
+  | resume
+  | undo
+  | frame
+  | next_phase
+
+type Clicks = List<Click> where it.size <= 24
+
+const some_errands: List<Errand> = [
+  :visit(0), :visit(1), :queue(:photo), :queue(:passport), :queue(:visa), :meet(0), :meet(1),
+]
+
+fn make(edit game: Game, click: Click) {
+  match click {
+    :send(choice) => game.send(some_errands[choice % some_errands.size]) catch _ {}
+    :cut(who, second) => game.cut(who % 3, second % 60)
+    :take_over(who) => game.take_over(who % 3)
+    :seek(second) => game.seek(Int(second % 64) - 1)
+    :toggle_clock => game.toggle_clock()
+    :end_minute => game.end_minute()
+    :start_over => game.start_over()
+    :resume => game.resume()
+    :undo => game.undo()
+    :frame => game.advance(0.25)
+    :next_phase => {
+      phase = copy game.phase
+      while game.phase == phase and phase is not :paused | :won { game.advance(0.25) }
+    }
+  }
+}
+
+// Starting from a win lets a few clicks reach the finale, and spoil it.
+const won_wednesday = solution(:wednesday) + List.filled(6, Tape {})
+
+test "whatever is clicked, Undo agrees with a plain stack, and the game can be saved" (
+  clicks: Clicks,
+) {
+  var game = Game(:wednesday, won_wednesday, 1)
+  var stack = List<(List<Tape>, Int)>(), saved = Progress {}
+  for click in clicks {
+    was = copy game
+    make(edit game, click)
+    is_a_step = match click {
+      :send(_) => game.phase != was.phase
+      :cut(_, _) => was.takes_orders()
+      :start_over => true
+      else => was.phase is :paused | :waiting | :running(_) and game.phase is :departing
+    }
+
+    if is_a_step { stack.push((was.tapes, was.you)) }
+    if click is :undo {
+      expect (game.tapes, game.you) == (stack.pop() else (was.tapes, was.you))
+    }
+
+    expect game.can_undo() == not stack.is_empty()
+    expect not advice.prompt(game).is_empty()
+
+    saved.note(game)
+    reopened = saved.game(:wednesday)
+    expect (reopened.tapes, reopened.you) == (game.tapes, game.you)
+  }
 }
