@@ -137,13 +137,11 @@ fn make(edit game: Game, click: Click) {
   }
 }
 
-// Starting from a win lets a few clicks reach the finale, and spoil it.
-const won_wednesday = solution(:wednesday) + List.filled(6, Tape {})
-
 test "whatever is clicked, Undo agrees with a plain stack, and the game can be saved" (
   clicks: Clicks,
 ) {
-  var game = Game(:wednesday, won_wednesday, 1)
+  // Starting from a win lets a few clicks reach the finale, and spoil it.
+  var game = Game(:wednesday, solution(:wednesday) + List.filled(6, Tape {}), 1)
   var stack = List<(List<Tape>, Int)>(), saved = Progress {}
   for click in clicks {
     was = copy game

@@ -112,6 +112,9 @@ fn Draft.queue(edit self, window: Stamp) -> Outing {
 fn Draft.meet(edit self, other: Int) -> Outing {
   var meetings = List<Meeting>()
   for second in @free..minute {
+    // The prover can find this unaided, but only by a long search.
+    invariant every meeting in meetings { meeting.second >= @free }
+
     if @meeting_at(second, other) is some(meeting) { meetings.push(meeting) }
   }
 
@@ -124,6 +127,8 @@ fn Draft.meet(edit self, other: Int) -> Outing {
 type Meeting { second: Int, place: Place, deed: Action }
 
 fn Draft.meeting_at(self, second: Int, other: Int) -> Meeting? {
+  claim if result is some(meeting) { meeting.second == second }
+
   station = @station_at(second)
   here = station.team[@you].place
   place = try station.team[other].reachable_at(second)
