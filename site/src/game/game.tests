@@ -99,6 +99,31 @@ test "undoing the winning errand leaves the finale, and a cut takes the win away
   expect game.phase == :departing and game.replay.boards_at(game.level, 0) is none
 }
 
+test "an errand given between two seconds counts from the next one" {
+  var game = monday()
+  game.toggle_clock()
+  game.advance(1.25)
+  expect game.second() == 2
+  game.send(:visit(0))
+  expect game.tapes[0].actions.find(:walk(:tourist(0))) == 3
+}
+
+test "a self can be taken over, but not between minutes, and an erased one is the next to return" {
+  var game = monday()
+  for tourist in 0..2 {
+    play(edit game, [:visit(tourist)])
+    next_minute(edit game)
+  }
+
+  game.take_over(1)
+  game.cut(0, 0)
+  game.end_minute()
+  game.take_over(2)
+  expect game.you == 1
+  settle(edit game)
+  expect game.you == 0
+}
+
 type Click =
   | send(u8)
   | cut(who: u8, second: u8)

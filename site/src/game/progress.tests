@@ -24,3 +24,21 @@ test "whatever was saved, the day opens" (first: Tape, second: Tape, you: Int) {
   game = Progress { records: [Record { day: :friday, tapes, you, best: none }] }.game(:friday)
   expect game.tapes == tapes or game.tapes == blank_tapes()
 }
+
+// Monday has two tourists.
+fn is_loaded(second: Size, action: Action) -> Bool {
+  var tapes = blank_tapes()
+  tapes[0].record(second, action)
+  progress = Progress { records: [Record { day: :monday, tapes, you: 0, best: none }] }
+  progress.game(:monday).tapes == tapes
+}
+
+test is_loaded {
+  59, :pass(1, :owner, :me(7)) => true
+  60, :pass(1, :owner, :me(7)) => false
+  0, :pass(2, :owner, :me(0))  => false
+  0, :pass(0, :owner, :me(8))  => false
+  0, :pass(0, :me(-1), :owner) => false
+  0, :walk(:tourist(2))        => false
+  0, :step_up(:photo, -1)      => false
+}

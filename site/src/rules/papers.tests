@@ -19,3 +19,11 @@ test "no stamp is given twice" (windows: List<Stamp>) {
   stamps = after_visiting(windows)
   expect Set.of(stamps).size == stamps.size
 }
+
+test "each window needs just these stamps" {
+  expect Stamp.photo.needs() == [] and Stamp.health.needs() == []
+  expect Stamp.passport.needs() == [:photo]
+  expect Stamp.customs.needs() == [:health]
+  expect Stamp.visa.needs() == [:passport]
+  expect Stamp.exit.needs() == [:customs, :visa]
+}

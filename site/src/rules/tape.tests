@@ -17,3 +17,8 @@ test "a cut leaves nobody standing in a line" {
   tape.cut(0)
   expect tape.is_blank()
 }
+
+test "a tape with any action on it isn't blank" {
+  action = each(Action.walk(:door), :join(:photo), :step_up(:photo, none), :pass(0, :owner, :me(0)))
+  expect not Tape { actions: [:wait, action] }.is_blank()
+}
