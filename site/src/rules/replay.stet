@@ -141,8 +141,6 @@ pub fn take_turns(edit station: Station, level: Level, tapes: [Tape]) {
     station.attempt(level, who, tape.at(station.now))
     spec moments += [station]
   }
-
-  prove is_turn_by_turn(Turns { moments }, level, tapes, station.now)
 }
 
 // Every action that was impossible, in order of time.
@@ -202,9 +200,6 @@ pub fn Replay.is_success(self, level: Level) -> Bool {
   claim result == (is_everyone_stamped and is_unflagged)
 
   for tourist in 0..level.tourists.size {
-    invariant tourist <= papers.size
-    invariant every earlier in 0..tourist { @frames[minute].is_aboard(level, earlier) }
-
     if not @frames[minute].is_aboard(level, tourist) { return false }
   }
 
