@@ -25,41 +25,67 @@ kept in the browser. If two tabs play the same day, the recordings that were sav
 
 ## The rules, and what's proved
 
-Time moves in whole seconds. Within a second, the self with the lower number acts first.
+**Time moves in whole seconds, and within one the self with the lower number acts first.** It's
+proved that a minute starts with every self at the door and every tourist holding unstamped papers,
+and that each second follows from the one before by one attempt from each self, in order of number,
+and then a tick of the clock. So what's proved below of an attempt or a tick holds all minute long.
 
 **Earlier selves repeat their recorded actions exactly.** It's proved that in every second each self
 tries just the action on its tape, and that the action is either done as recorded or flagged. No
-self's action moves another. Giving an errand changes only your own tape, and the minute's coming
-round changes none. Stepping up to a counter is a recorded action too, so a self neither goes early
-nor waits longer: if someone is still ahead of it, it's flagged and steps aside.
+self's action moves another. A walk ends where it was going, and a walk or a turn lasts just its
+time. Working out those times is only tested. Stepping up to a counter is a recorded action too, so
+a self neither goes early nor waits longer: if someone is still ahead of it, it's flagged and steps
+aside.
 
-**An action that has become impossible is flagged with its cause.** It's proved that a flag's cause
-is true at that moment and bears on that action, and that the tapes count as a win exactly when
-every tourist holds fully stamped papers at 1:00 and no action was flagged. Listing the flags and
-putting them into words are only tested.
+**A recording changes only when you change it.** It's proved that, while a day is open, only an
+errand, a cut, Undo or starting over changes a tape. An errand changes only your own, and nothing on
+it before the second from which the errand counts. A cut changes one tape, and keeps it up to its
+last turn or pass before the cut. Which second an errand counts from, when orders are ignored, and
+what Undo brings back are only tested.
+
+**An action that has become impossible is flagged with its cause.** It's proved that an action is
+flagged exactly when it's impossible, which `is_possible` in rules/obstacles.stet spells out. A
+flag's cause is true at that moment and bears on that action, and a self that it says is ahead is so
+even after a tie. The list of flags leaves none out and makes none up. That it gives each once, in
+order of time, is only tested, and so are its words. A self who was only holding a place names no
+papers, so it isn't flagged if those that it has been handed can't be stamped.
 
 **Each window serves strictly in arrival order.** It's proved that whoever is at a counter joined
-before everyone else in that line, with a tie going to the lower number. Nobody steps up to a clerk
-who is busy or hasn't opened, or joins a line after it has shut.
+before everyone else in that line, with a tie going to the lower number, and that a line is listed
+in that order. Nobody steps up to a clerk who is busy or hasn't opened, joins a line after it has
+shut, or holds a place from elsewhere. Looking up a window's hours is only tested.
 
 **A window stamps only papers that have the required earlier stamps.** It's proved that every stamp
-comes after all that it depends on, that papers gain only the stamp of the window where their holder
-is being served, and that a clerk who finishes does stamp papers that are ready. The table of which
-stamp needs which is only tested.
+comes after all that it depends on. Papers gain a window's stamp exactly when their holder's turn
+there ends and they're ready for it, and never lose one during a minute. The table of which stamp
+needs which is only tested.
 
 **A document has one holder at a time.** Its holder is a single field, so it can't have two. It's
 proved that papers change hands only by a pass from their holder to someone at the same place, and
 that a self carries at most one tourist's papers. A self who is just setting off still counts as
 being where it started.
 
-The rest is only tested: how long walks and turns take, turning a click into actions, the clock,
-Undo, saving, the advice, and what's drawn. A page test wins each day at par by clicking. Par is the
-best solution that was found, and isn't known to be the least. Tests check when each sound is due,
-but not how it sounds.
+**A win is earned.** It's proved that the replay from which a game's flags and its win are read is
+always that of its present tapes on its day. The tapes count as a win exactly when every tourist
+holds fully stamped papers at 1:00 and no action was flagged. The finale is reached only with such
+tapes, and with the clock stopped, ending the minute with them does reach it. Saving a game changes
+only its own day's best result, only if it's a win, and never for the worse. Counting the selves
+used, and turning that into stars, are only tested. A best result that's read from the browser is
+believed.
+
+The proofs are about calls that return. That none panics is only tested, and an index that isn't
+proved to be in range is checked at run time. So is whether saved tapes fit their day: if they
+don't, the day starts afresh.
+
+The rest is only tested: which control does what, turning a click into actions, the clock's speed,
+which self you come back as, the browser's storage, the advice, and what's drawn. Generated clicks
+compare Undo with a plain stack, and a page test wins each day at par by clicking. Par is the best
+solution that was found, and isn't known to be the least. Tests check when each sound is due, but
+not how it sounds.
 
 ## The code
 
-It's all in site/src.
+It's all in site/src. proofs/found holds the proofs that `stet prove` saved after a long search.
 
 - rules/ has the station and its claims, the replay of the tapes, and the planning of an errand.
 - game/ has the days and their solutions, the state of play, what's saved, and the wording. Like
