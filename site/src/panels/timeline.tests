@@ -1,5 +1,5 @@
 import test_tabs { BrowserTab, css }
-import ../player { click_through, open_game, see_ada_off, text_of }
+import ../player { click_through, open_day, open_game, see_ada_off, text_of }
 
 with test_tabs
 
@@ -82,4 +82,13 @@ test "a self who took on too much can be stopped short at its flag" {
     == "0:32 No. 1 can't collect Bruno's papers: No. 2 has them."
   click_through(tab, ["Cut No. 1's recording before 0:32", "Play it back"])
   expect text_of(tab, ".verdict") == "Monday took 2 selves, which is par."
+}
+
+test "a place-holder who is handed papers that can't be stamped is flagged, with the cause" {
+  tab = open_game()
+  open_day(tab, :wednesday)
+  click_through(tab, ["Queue at Visa", "End this minute", "Go to Greta", "Queue at Photo"])
+  click_through(tab, ["Pass papers with No. 1"])
+  expect text_of(tab, ".flags li")
+    == "0:34 No. 1 can't get the papers in its hand stamped at Visa: they need the Passport stamp first."
 }
