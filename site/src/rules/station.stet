@@ -24,6 +24,14 @@ pub type Station {
       person.place == :window(window)
     }
   }
+  // Papers that are at a counter are going to be stamped, so no turn comes to nothing unflagged.
+  claim every who, person in @team {
+    every papers in @papers {
+      if papers.holder == :me(who) and person.activity is :served(window, _, _) {
+        papers.are_ready_for(window)
+      }
+    }
+  }
   // A self carries one tourist's papers at most.
   claim every i, a in @papers {
     every j, b in @papers { i == j or a.holder is :owner or a.holder != b.holder }
