@@ -47,8 +47,9 @@ what Undo brings back are only tested.
 flagged exactly when it's impossible, which `is_possible` in rules/obstacles.stet spells out. A
 flag's cause is true at that moment and bears on that action, and a self that it says is ahead is so
 even after a tie. The list of flags leaves none out and makes none up. That it gives each once, in
-order of time, is only tested, and so are its words. A self who was only holding a place names no
-papers, so it isn't flagged if those that it has been handed can't be stamped.
+order of time, is only tested, and so are its words. It's proved that papers at a counter are always
+ready for its stamp, so a place-holder is flagged too if it's handed some that aren't. One whose
+hands are still empty takes its turn unflagged.
 
 **Each window serves strictly in arrival order.** It's proved that whoever is at a counter joined
 before everyone else in that line, with a tie going to the lower number, and that a line is listed

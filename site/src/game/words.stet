@@ -65,7 +65,13 @@ fn reason(level: Level, cause: Cause) -> Text {
 }
 
 pub fn flag(level: Level, raised: Flag) -> Text {
-  "{number(raised.who)} can't {deed(level, raised.action)}: {reason(level, raised.cause)}."
+  what = match (raised.action, raised.cause) {
+    (:step_up(window, none), :lacks(_) | :already_has(_)) =>
+      "get the papers in its hand stamped at {window.title}"
+    else => deed(level, raised.action)
+  }
+
+  "{number(raised.who)} can't {what}: {reason(level, raised.cause)}."
 }
 
 pub fn refusal(level: Level, refused: Refusal) -> Text {

@@ -1,7 +1,7 @@
 // Turns one click into the actions that carry it out. This only proposes a tape: the station has
 // the last word on whether each action on it can be done.
 import ./level { Level, Place, minute }
-import ./obstacles { obstacle }
+import ./obstacles { obstacle, turn_obstacle }
 import ./papers { Holder, Stamp }
 import ./person { Cause }
 import ./replay { Replay, take_turns }
@@ -103,8 +103,16 @@ fn Draft.visit(edit self, tourist: Int) -> Outing {
 fn Draft.queue(edit self, window: Stamp) -> Outing {
   @go_to(:window(window))
   if @station_at(@free).team[@you].ticket(window) is none { @record(@free, :join(window)) }
-  turn = @first_chance(:step_up(window, none)) else fail Refusal.out_of_time
+  turn = @first_turn(window) else fail Refusal.out_of_time
   @finish(turn, :step_up(window, @station_at(turn).carried_by(@you)))
+}
+
+fn Draft.first_turn(self, window: Stamp) -> Int? {
+  for second in @free..minute {
+    if turn_obstacle(@station_at(second), @level, @you, window) is none { return second }
+  }
+
+  none
 }
 
 // Gives your papers to another self, or takes its papers if you have none. That's at the first

@@ -18,16 +18,18 @@ pub fn obstacle(station: Station, level: Level, who: Int, action: Action) -> Cau
     :join(window) if station.team[who].place != :window(window) => :not_at(window)
     :join(window) if station.now > level.hours(window).last_entry => :line_closed(window)
     :join(_) => none
-    :step_up(window, papers) => {
+    :step_up(window, named) => {
       if turn_obstacle(station, level, who, window) is some(cause) { return cause }
-      stamp_obstacle(station, who, window, try papers)
+      shown = named else try station.carried_by(who)
+      stamp_obstacle(station, who, window, shown)
     }
     :pass(papers, from, to) =>
       pass_obstacle(station, level, station.team[who].place, papers, from, to)
   }
 }
 
-fn turn_obstacle(station: Station, level: Level, who: Int, window: Stamp) -> Cause? {
+// What keeps this self from the counter, whatever papers it has.
+pub fn turn_obstacle(station: Station, level: Level, who: Int, window: Stamp) -> Cause? {
   mine = station.team[who].ticket(window) else return :not_in_line(window)
   if mine >= station.now { return :busy }
   if station.now < level.hours(window).opens { return :not_open(window) }
@@ -90,7 +92,8 @@ pub spec fn is_possible(station: Station, level: Level, who: Int, action: Action
       actor.place == :window(window) and station.now <= level.hours(window).last_entry
     :step_up(window, named) => station.now >= level.hours(window).opens
       and is_next_in_line(station, who, window)
-      and if named is some(tourist) { can_present(station.papers[tourist], who, window) }
+      and (if named is some(tourist) { station.papers[tourist].holder == :me(who) })
+      and every papers in station.papers { papers.holder != :me(who) or can_stamp(papers, window) }
     :pass(tourist, from, to) => station.papers[tourist].holder == from
       and not has_boarded(station, level, tourist)
       and is_on_hand(station, level, tourist, from, actor.place)
@@ -110,8 +113,8 @@ spec fn is_next_in_line(station: Station, who: Int, window: Stamp) -> Bool {
   }
 }
 
-spec fn can_present(papers: Papers, who: Int, window: Stamp) -> Bool {
-  papers.holder == :me(who) and not papers.stamps.has(window) and every earlier: Stamp {
+spec fn can_stamp(papers: Papers, window: Stamp) -> Bool {
+  not papers.stamps.has(window) and every earlier: Stamp {
     if depends_on(window, earlier) { papers.stamps.has(earlier) }
   }
 }
@@ -161,10 +164,10 @@ spec fn is_true_cause(
       and actor.ticket(window) is some(mine)
       and (theirs < mine or (theirs == mine and other < who))
     (:step_up(_, some(i)), :held_by(holder)) => papers[i].holder == holder and holder != :me(who)
-    (:step_up(window, some(i)), :already_has(stamp)) =>
-      stamp == window and papers[i].stamps.has(stamp)
-    (:step_up(window, some(i)), :lacks(stamp)) =>
-      depends_on(window, stamp) and not papers[i].stamps.has(stamp)
+    (:step_up(window, _), :already_has(stamp)) => stamp == window
+      and any shown in papers { shown.holder == :me(who) and shown.stamps.has(stamp) }
+    (:step_up(window, _), :lacks(stamp)) => depends_on(window, stamp)
+      and any shown in papers { shown.holder == :me(who) and not shown.stamps.has(stamp) }
     (:pass(i, _, _), :boarded) => station.is_aboard(level, i)
     (:pass(i, from, _), :held_by(holder)) => papers[i].holder == holder and holder != from
     (:pass(_, _, to), :hands_full(other, i)) => to == :me(other) and papers[i].holder == to

@@ -55,13 +55,14 @@ test "a window serves in order of arrival, and a tie goes to the earlier self" {
 test "a clerk turns away papers that lack an earlier stamp, or already have this one" {
   var station = with_adas_papers()
   carry_out(edit station, 0, [:walk(:window(:passport)), :join(:passport)])
-  expect flag_for(edit station, 0, :step_up(:passport, 0)) == :lacks(:photo)
-  carry_out(edit station, 0, [:join(:passport), :step_up(:passport, none)])
+  named: Int? = each(some(0), none)
+  expect flag_for(edit station, 0, :step_up(:passport, named)) == :lacks(:photo)
+  for _ in 0..4 { station.advance() }
   expect station.papers[0].stamps == []
   carry_out(edit station, 0, [
     :walk(:window(:photo)), :join(:photo), :step_up(:photo, none), :join(:photo),
   ])
-  expect flag_for(edit station, 0, :step_up(:photo, 0)) == :already_has(:photo)
+  expect flag_for(edit station, 0, :step_up(:photo, named)) == :already_has(:photo)
 }
 
 test "a line can be joined up to its last entry, and is served from when the window opens" {
