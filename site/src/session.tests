@@ -1,5 +1,7 @@
+import json
 import test_tabs
-import ./player { click_through, open_game, text_of }
+import test_tabs { BrowserTab }
+import ./player { click_through, open_game, settle, text_of }
 
 with test_tabs
 
@@ -11,4 +13,60 @@ test "a tab that was left open doesn't wipe out what has been recorded in anothe
   left_open.click("Play as No. 1")
   other.reload()
   expect text_of(other, ".passing") == "A | B"
+}
+
+type Side = left | right
+type Step = take_a_turn | end_minute | undo | change_day | reload
+type Steps = List<(Side, Step)> where it.size <= 8
+
+const two_days = [Day.monday, :tuesday]
+
+fn turns_saved(tab: BrowserTab, day: Day) -> Int {
+  saved = json.decode<Progress>(tab.stored(:local, "progress") else "")
+  saved.game(day).tapes.sum(tape => tape.actions.count(action => action is :step_up(_, _)))
+}
+
+test "whatever two tabs do, a turn stays saved until the tab that took it undoes it" (
+  steps: Steps,
+) {
+  set_time_limit(120s)
+  tabs = [open_game(), open_game()]
+  var day_of = [0, 0], turns = [0, 0]
+
+  // For each tab, how many turns each of its Undos would go back to.
+  var undos = [List<Int>(), List<Int>()]
+  for (side, step) in steps {
+    (here, there) = (Int(side), 1 - Int(side))
+    (tab, day) = (tabs[here], day_of[here])
+    before = turns[day]
+    match step {
+      :take_a_turn => {
+        click_through(tab, ["Queue at Exit"])
+        undos[here].push(before)
+        turns[day] += 1
+      }
+      :end_minute => {
+        click_through(tab, ["End this minute"])
+        undos[here].push(before)
+      }
+      :undo => {
+        tab.press("ctrl+z")
+        turns[day] = undos[here].pop() else before
+      }
+      :change_day => {
+        day_of[here] = 1 - day
+        player.open_day(tab, two_days[1 - day])
+        undos[here].clear()
+      }
+      :reload => {
+        tab.reload()
+        player.open_day(tab, two_days[day])
+        if tab.is_visible("Get in line") { tab.click("Get in line") }
+        undos[here].clear()
+      }
+    }
+
+    if turns[day] != before and day_of[there] == day { undos[there].clear() }
+    expect two_days.map(saved_day => turns_saved(tab, saved_day)) == turns
+  }
 }
