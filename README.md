@@ -21,7 +21,7 @@ It's written in Stet, whose pages are experimental. It has only been tried in Ch
 - You win when every tourist has their stamped papers back by 1:00, with nothing flagged.
 
 The **?** button lists the keys, and **Show me** plays a solution. Your recordings and stars are
-kept in the browser. If two tabs play the same day, the recordings that were saved last are kept.
+kept in the browser. If two tabs have the same day open, each carries on from what the other records.
 
 ## The rules, and what's proved
 
@@ -41,7 +41,7 @@ aside.
 errand, a cut, Undo or starting over changes a tape. An errand changes only your own, and nothing on
 it before the second from which the errand counts. A cut changes one tape, and keeps it up to its
 last turn or pass before the cut. Which second an errand counts from, when orders are ignored, and
-what Undo brings back are only tested.
+what Undo brings back are only tested. So is opening the day again when another tab has changed it.
 
 **An action that has become impossible is flagged with its cause.** It's proved that an action is
 flagged exactly when it's impossible, which `is_possible` in rules/obstacles.stet spells out. A

@@ -8,7 +8,7 @@ import ./game/game { Game }
 import ./game/words
 import ./rules/errands { Errand }
 
-live progress = storage.slot("progress", Progress {})
+live progress = storage.slot("progress", Progress {}, on.outside_change: catch_up())
 
 pub var play: Game = @progress.value.game(@progress.value.today)
 
@@ -69,9 +69,17 @@ pub fn open_day(day: Day) {
   @play = @progress.value.game(day)
 }
 
+// Carries on from what another tab has recorded on this day. That starts Undo afresh, so that it
+// can't take the other tab's work back.
+fn catch_up() {
+  if @progress.value.has_other_tapes(@play) { @play = @progress.value.game(@play.day) }
+}
+
 task save {
   restart on @play.day, @play.tapes, @play.you
 
+  // What came from another tab isn't saved back, since that tab may have moved on by now.
+  if @progress.value.is_up_to_date(@play) { return }
   current = copy @play
   @progress.change(it => it.note(current))
 }

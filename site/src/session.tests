@@ -1,7 +1,7 @@
 import json
 import test_tabs
 import test_tabs { BrowserTab }
-import ./player { click_through, open_game, settle, text_of }
+import ./player { click_through, open_game, text_of }
 
 with test_tabs
 
@@ -13,6 +13,24 @@ test "a tab that was left open doesn't wipe out what has been recorded in anothe
   left_open.click("Play as No. 1")
   other.reload()
   expect text_of(other, ".passing") == "A | B"
+}
+
+test "a game outlasts a save that's cleared or spoiled from outside" {
+  tab = open_game()
+  click_through(tab, ["Go to Ada"])
+  misfit = `{"records":[{"day":"monday","tapes":[],"you":0}]}`
+  tab.store(:local, "progress", each("\{}", "nonsense", misfit))
+  expect text_of(tab, ".passing") == "A" and not tab.is_disabled("Undo")
+}
+
+test "what there was no room to save outlasts another tab's save of a different day" {
+  (full, other) = (open_game(), open_game())
+  full.set_storage_full(true)
+  click_through(full, ["Go to Ada"])
+  full.set_storage_full(false)
+  player.open_day(other, :tuesday)
+  click_through(other, ["Go to Cleo"])
+  expect text_of(full, ".passing") == "A"
 }
 
 type Side = left | right

@@ -59,6 +59,16 @@ pub fn Progress.game(self, day: Day) -> Game {
   Game(day, blank_tapes(), 0)
 }
 
+pub fn Progress.is_up_to_date(self, game: Game) -> Bool {
+  record = @record_of(game.day) else return false
+  @today == game.day and record.tapes == game.tapes and record.you == game.you
+}
+
+// A save that has been cleared or spoiled has no tapes to offer.
+pub fn Progress.has_other_tapes(self, game: Game) -> Bool {
+  @record_of(game.day) is some(record) and record.fits() and record.tapes != game.tapes
+}
+
 fn Record.fits(self) -> Bool {
   tourists = @day.level().tourists.size
   @tapes.size == max_selves
