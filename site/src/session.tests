@@ -1,4 +1,5 @@
 import json
+import random
 import test_tabs
 import test_tabs { BrowserTab }
 import ./player { click_through, open_game, text_of }
@@ -33,9 +34,7 @@ test "what there was no room to save outlasts another tab's save of a different 
   expect text_of(full, ".passing") == "A"
 }
 
-type Side = left | right
 type Step = take_a_turn | end_minute | undo | change_day | reload
-type Steps = List<(Side, Step)> where it.size <= 8
 
 const two_days = [Day.monday, :tuesday]
 
@@ -44,20 +43,19 @@ fn turns_saved(tab: BrowserTab, day: Day) -> Int {
   saved.game(day).tapes.sum(tape => tape.actions.count(action => action is :step_up(_, _)))
 }
 
-test "whatever two tabs do, a turn stays saved until the tab that took it undoes it" (
-  steps: Steps,
-) {
+test "whatever two tabs do, a turn stays saved until the tab that took it undoes it" {
   set_time_limit(120s)
+  var dice = random.new(each(0..10))
   tabs = [open_game(), open_game()]
   var day_of = [0, 0], turns = [0, 0]
 
   // For each tab, how many turns each of its Undos would go back to.
   var undos = [List<Int>(), List<Int>()]
-  for (side, step) in steps {
-    (here, there) = (Int(side), 1 - Int(side))
-    (tab, day) = (tabs[here], day_of[here])
+  for _ in 0..16 {
+    here = dice.below(2)
+    (there, tab, day) = (1 - here, tabs[here], day_of[here])
     before = turns[day]
-    match step {
+    match Step.all[dice.below(Step.all.size)] {
       :take_a_turn => {
         click_through(tab, ["Queue at Exit"])
         undos[here].push(before)
