@@ -40,3 +40,12 @@ test "the reason for a refusal stays under the hall after the click" {
   expect text_of(tab, ".advice.trouble")
     == "You can't collect Bruno's papers: No. 1 is already carrying Ada's papers."
 }
+
+test "the forecast of a handover goes when Undo makes you that self" {
+  tab = open_game()
+  click_through(tab, ["Go to Ada", "End this minute"])
+  tab.hover("Pass papers with No. 1")
+  tab.press("ctrl+z")
+  tab.hover("Undo")
+  expect text_of(tab, ".advice") == "Click the Photo window to get Ada's papers stamped."
+}
