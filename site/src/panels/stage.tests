@@ -1,5 +1,5 @@
 import test_tabs { BrowserTab, css }
-import ../player { click_through, open_day, open_game, text_of }
+import ../player { click_through, open_day, open_game, see_ada_off, settle, text_of }
 
 with test_tabs
 
@@ -48,4 +48,26 @@ test "the forecast of a handover goes when Undo makes you that self" {
   tab.press("ctrl+z")
   tab.hover("Undo")
   expect text_of(tab, ".advice") == "Click the Photo window to get Ada's papers stamped."
+}
+
+test "nothing is forecast once the pointer and the focus have left the hall" {
+  set_time_limit(120s)
+  tab = open_game()
+  see_ada_off(tab)
+  click_through(tab, ["End this minute", "Go to Bruno", "Queue at Photo", "Queue at Passport"])
+  click_through(tab, ["Queue at Visa", "Go to Bruno", "Keep tinkering"])
+  target = each("Queue at Exit", "Go to Ada", "Pass papers with No. 1")
+  if each(true, false) { tab.hover(target) } else { tab.focus(target) }
+
+  // The finale takes the whole hall away, and Undo can take a self.
+  (keys, expected) =
+    each(("e ctrl+z", "That's every stamp."), ("ctrl+z ".repeat(6), "One is aboard,"))
+  for key in keys.words() {
+    tab.press(key)
+    settle(tab)
+  }
+
+  tab.hover("Show me")
+  tab.focus("Show me")
+  expect text_of(tab, ".advice").starts_with(expected) and tab.count(css(".route, .proposal")) == 0
 }
