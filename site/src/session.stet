@@ -25,6 +25,10 @@ pub live forecast = if @play.takes_orders() {
 
 pub fn point_at(errand: Errand?) { @aim = errand }
 
+pub fn point_away_from(errand: Errand) {
+  if @aim == errand { @aim = none }
+}
+
 pub fn send(errand: Errand) {
   @play.send(errand) catch refusal {
     toasts.show(words.refusal(@play.level, refusal), kind: :warning)
@@ -51,10 +55,7 @@ pub fn cut(who: Int, second: Int) { @play.cut(who, second) }
 
 pub fn start_over() { @play.start_over() }
 
-pub fn resume() {
-  @aim = none
-  @play.resume()
-}
+pub fn resume() { @play.resume() }
 
 pub fn undo() { @play.undo() }
 

@@ -68,6 +68,12 @@ view Targets(play: Game) {
 }
 
 view Target(label: Str, errand: Errand, top: Point, width: F64, height: F64) {
+  // A target that's removed gets no pointerleave or blur.
+  task let_go {
+    on_exit(() => session.point_away_from(errand))
+    await sleep(forever)
+  }
+
   <rect
     class="target"
     role="button"
