@@ -1,5 +1,5 @@
 import test_tabs { css, open_tab, wait }
-import ../player { open_game, settle, text_of }
+import ../player { open_day, open_game, settle, text_of }
 
 with test_tabs
 
@@ -22,6 +22,16 @@ test "keys move the clock, press what has the focus, and undo" {
   expect text_of(tab, ".time") == "0:06"
   tab.press("ctrl+z")
   expect text_of(tab, ".time") == "0:02"
+}
+
+test "going back a second in the middle of a long errand doesn't skip to its end" {
+  tab = open_game()
+  open_day(tab, :wednesday)
+  tab.press("5")
+  wait(500ms)
+  expect text_of(tab, ".time") == "0:11"
+  tab.press("q")
+  expect text_of(tab, ".time") == "0:10"
 }
 
 test "keys do nothing behind the welcome or the help" {
