@@ -34,6 +34,16 @@ test "going back a second in the middle of a long errand doesn't skip to its end
   expect text_of(tab, ".time") == "0:10"
 }
 
+test "whatever the clock is doing, going back stops it a second before the time that it shows" {
+  tab = open_game()
+  for key in each("w w", "r", "t", "t 1 3").words() { tab.press(key) }
+  wait(each(500ms, 1250ms))
+  shown = tab.value("Time").to_int() else panic("a slider holds a number")
+  tab.press("q")
+  wait(1s)
+  expect tab.value("Time") == "{max(0, shown - 1)}"
+}
+
 test "keys do nothing behind the welcome or the help" {
   tab = open_tab("/")
   tab.press("1")
