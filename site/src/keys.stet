@@ -4,12 +4,12 @@ import ./game/advice
 import ./rules/papers { Stamp }
 import ./session
 
-pub type Order = queue(Stamp) | visit | step(Int) | toggle_clock | end_minute | undo
+pub type Order = queue(Stamp) | visit | wait | go_back | toggle_clock | end_minute | undo
 
 pub const commands: List<Command<Order>> = Stamp.all.map(queue_command) + [
   Command { id: :visit, label: "Go to the next tourist, or hand papers back", keys: "t" },
-  Command { id: :step(1), label: "Wait a second", keys: "w" },
-  Command { id: :step(-1), label: "Go back a second", keys: "q" },
+  Command { id: :wait, label: "Wait a second", keys: "w" },
+  Command { id: :go_back, label: "Go back a second", keys: "q" },
   Command { id: :toggle_clock, label: "Run or pause the clock", keys: "r" },
   Command { id: :end_minute, label: "End this minute", keys: "e" },
   Command { id: :undo, label: "Undo", keys: "mod+z" },
@@ -26,13 +26,14 @@ pub fn press(event: KeyEvent) {
   order = @listener.press(event, commands) else return
 
   // Holding a key down only makes sense for moving the clock.
-  if event.repeat and order is not :step(_) { return }
+  if event.repeat and order is not :wait | :go_back { return }
   match order {
     :queue(window) => session.send(:queue(window))
     :visit => if advice.next_tourist(session.play) is some(tourist) {
       session.send(:visit(tourist))
     }
-    :step(seconds) => session.seek(session.play.cue() + seconds)
+    :wait => session.seek(session.play.cue() + 1)
+    :go_back => session.seek(session.play.second() - 1)
     :toggle_clock => session.toggle_clock()
     :end_minute => session.end_minute()
     :undo => session.undo()
