@@ -67,3 +67,28 @@ test "a flag comes before any other advice" {
   game.send(:queue(:photo))
   expect prompt(game).starts_with("At 0:09, No. 1 can't get Ada's papers stamped")
 }
+
+test "with the clock paused at a counter, the prompt looks past the stamp that's on its way" {
+  var game = Game(:monday, blank_tapes(), 0)
+  for errand in [Errand.visit(0), :queue(:photo)] { game.send(errand) }
+  game.seek(11)
+  expect prompt(game) == "Click the Passport window to get Ada's papers stamped."
+}
+
+test "the prompt says so when it's too late to hand papers back" {
+  var game = Game(:tuesday, blank_tapes(), 0)
+  game.send(:visit(3))
+  game.seek(44)
+  game.send(:queue(:photo))
+  expect prompt(game)
+    == "There's no time to hand the papers back. Undo, and leave Farid to your next self."
+}
+
+test "the prompt says so when it's too late to catch a self who is left holding papers" {
+  var game = Game(:monday, blank_tapes(), 0)
+  game.send(:visit(0))
+  game = Game(:monday, game.tapes, 1)
+  game.send(:queue(:exit))
+  game.seek(58)
+  expect prompt(game) == "No. 1 is left holding Ada's papers, and you can't catch it in time."
+}
