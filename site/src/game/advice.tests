@@ -1,4 +1,6 @@
+import ./days { Day }
 import ./game { blank_tapes }
+import ./solutions { script }
 
 // No. 1 joins the Photo line at 0:08 with Ada's papers, and you're No. 2 at 0:00.
 fn second_minute() -> Game {
@@ -91,4 +93,53 @@ test "the prompt says so when it's too late to catch a self who is left holding 
   game.send(:queue(:exit))
   game.seek(58)
   expect prompt(game) == "No. 1 is left holding Ada's papers, and you can't catch it in time."
+}
+
+// The errands that the prompt's words tell you to click.
+fn suggested(game: Game) -> List<Errand> {
+  text = prompt(game)
+  var found = List<Errand>()
+  for window in Stamp.all {
+    if text.starts_with("Click the") and text.contains(window.title) { found.push(:queue(window)) }
+  }
+
+  for i, tourist in game.level.tourists {
+    if text.contains("Click {tourist.name}") { found.push(:visit(i)) }
+  }
+
+  for who in game.cast() {
+    if text.contains("Click that self") and text.starts_with(words.number(who)) {
+      found.push(:meet(who))
+    }
+  }
+
+  found
+}
+
+test "at any second after any move of a solution, what the prompt suggests can be done" {
+  set_time_limit(120s)
+  day = each(Day.all)
+  var game = Game(day, blank_tapes(), 0), suggestions = 0
+  for who, moves in script(day) {
+    game = Game(day, game.tapes, who)
+    for move in moves {
+      match move {
+        :visit(tourist) => game.send(:visit(tourist))
+        :queue(window) => game.send(:queue(window))
+        :meet(other) => game.send(:meet(other))
+        :wait_until(second) => game.seek(second)
+      }
+
+      var paused = copy game
+      for second in 0..=minute {
+        paused.seek(second)
+        for errand in suggested(paused) {
+          expect errands.plan(game.level, game.tapes, who, second, errand) succeeds
+          suggestions += 1
+        }
+      }
+    }
+  }
+
+  expect suggestions > 100
 }
