@@ -3,6 +3,7 @@ import ../rules/errands { Errand, Outing }
 import ../rules/level { minute }
 import ../rules/papers { Stamp }
 import ../rules/replay { Replay }
+import ../rules/station { Station }
 import ./game { Game, max_selves }
 import ./words
 
@@ -38,11 +39,19 @@ pub fn prompt(game: Game) -> Text {
     return "You're looking at your own past. A new errand replaces all that you did from here on."
   }
 
-  if game.replay.frames[game.cue()].carried_by(game.you) is some(tourist) {
-    return with_papers(game, tourist)
-  }
+  if when_free(game).carried_by(game.you) is some(tourist) { return with_papers(game, tourist) }
 
   with_free_hands(game)
+}
+
+// The station as your next errand would find it, once any walk or turn is over.
+fn when_free(game: Game) -> read Station {
+  game.replay.frames[game.replay.next_free(game.you, game.cue()) else minute]
+}
+
+fn can_do(game: Game, errand: Errand) -> Bool {
+  _ = errands.plan(game.level, game.tapes, game.you, game.cue(), errand) catch _ { return false }
+  true
 }
 
 fn farewell(game: Game) -> Text {
@@ -53,14 +62,18 @@ fn farewell(game: Game) -> Text {
 
 fn with_papers(game: Game, tourist: Int) -> Text {
   owner = game.level.tourists[tourist]
-  papers = game.replay.frames[game.cue()].papers[tourist]
+  papers = when_free(game).papers[tourist]
   next = owner.wants.filter(stamp => papers.are_ready_for(stamp))
   if next.is_empty() {
+    if not can_do(game, :visit(tourist)) {
+      return "There's no time to hand the papers back. Undo, and leave {owner.name} to your next self."
+    }
+
     return "That's every stamp. Click {owner.name} to hand the papers back."
   }
 
   open = next.filter(window => arrival(game, window) <= game.level.hours(window).last_entry)
-  in_time = open.filter(window => arrival(game, window) + game.level.hours(window).takes < minute)
+  in_time = open.filter(window => can_do(game, :queue(window)))
   if not in_time.is_empty() {
     "Click the {in_time.map(window => window.title).join(" or ")} window to get {words.papers(game.level, tourist)} stamped."
   } else if open.is_empty() {
@@ -71,8 +84,9 @@ fn with_papers(game: Game, tourist: Int) -> Text {
 }
 
 fn arrival(game: Game, window: Stamp) -> Int {
-  here = game.replay.frames[game.cue()].team[game.you].place
-  min(minute, game.cue() + game.level.time_to_reach(here, :window(window)))
+  station = when_free(game)
+  here = station.team[game.you].place
+  min(minute, station.now + game.level.time_to_reach(here, :window(window)))
 }
 
 fn with_free_hands(game: Game) -> Text {
@@ -81,7 +95,12 @@ fn with_free_hands(game: Game) -> Text {
   } else if game.tapes[game.you].is_blank() {
     "You're {words.number(game.you)} now. Click a tourist or a window, or an earlier self to pass papers."
   } else if stranded(game) is some((tourist, who)) {
-    "{words.number(who)} is left holding {words.papers(game.level, tourist)}. Click that self to take them once it's done."
+    trouble = "{words.number(who)} is left holding {words.papers(game.level, tourist)}"
+    if can_do(game, :meet(who)) {
+      "{trouble}. Click that self to take them once it's done."
+    } else {
+      "{trouble}, and you can't catch it in time."
+    }
   } else if game.day is :monday
       and game.selves_used() == 1
       and game.replay.frames[minute].count_aboard(game.level) == 1 {
