@@ -76,7 +76,8 @@ believed.
 
 The proofs are about calls that return. That none panics is only tested, and an index that isn't
 proved to be in range is checked at run time. So is whether saved tapes fit their day: if they
-don't, the day starts afresh.
+don't, the day starts afresh, and they're saved over. That the game's own saves always fit is only
+tested.
 
 The rest is only tested: which control does what, turning a click into actions, the clock's speed,
 which self you come back as, the browser's storage, the advice, and what's drawn. Generated clicks

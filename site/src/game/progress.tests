@@ -25,6 +25,15 @@ test "whatever was saved, the day opens" (first: Tape, second: Tape, you: Int) {
   expect game.tapes == tapes or game.tapes == blank_tapes()
 }
 
+test "a won day comes back from its save as it was, whichever self you are" {
+  (day, you) = (each(Day.all), each(0..max_selves))
+  tapes = solution(day) + List.filled(max_selves - day.par, Tape {})
+  var progress = Progress {}
+  progress.note(Game(day, tapes, you))
+  reopened = json.decode<Progress>(json.encode(progress)).game(day)
+  expect (reopened.tapes, reopened.you) == (tapes, you)
+}
+
 // Monday has two tourists.
 fn is_loaded(second: Size, action: Action) -> Bool {
   var tapes = blank_tapes()
