@@ -95,6 +95,17 @@ test "the prompt says so when it's too late to catch a self who is left holding 
   expect prompt(game) == "No. 1 is left holding Ada's papers, and you can't catch it in time."
 }
 
+test "a self who holds two places is flagged at the second only until the papers are taken back" {
+  var game = Game(:friday, blank_tapes(), 0)
+  for window in [Stamp.visa, :exit] { game.send(:queue(window)) }
+  game = Game(:friday, game.tapes, 1)
+  for errand in [Errand.visit(0), :queue(:photo), :queue(:passport), :meet(0)] { game.send(errand) }
+  expect prompt(game)
+    == "At 0:49, No. 1 can't get the papers in its hand stamped at Exit: they need the Customs stamp first."
+  game.send(:meet(0))
+  expect prompt(game) == "Click the Health window to get Kofi's papers stamped."
+}
+
 // The errands that the prompt's words tell you to click.
 fn suggested(game: Game) -> List<Errand> {
   text = prompt(game)
