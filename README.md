@@ -10,6 +10,22 @@ self repeating everything you did. There are seven days to win, each with a par 
 
 It's written in Stet, whose pages are experimental. It has only been tried in Chromium.
 
+## Questions for the owner
+
+The spec doesn't settle these.
+
+- **Should a place-holder be flagged for papers that can't be stamped?** It is, as any other self
+  would be. So Friday's solution shows a flag at Exit, until Kofi's papers are taken back for their
+  Customs stamp. The alternative is a notice that doesn't stop a win.
+- **Should Undo last longer, and should there be a Redo?** Undo keeps 1,000 steps, and forgets them
+  at a reload, a change of day or another tab's change. What was erased is then gone for good, as is
+  any errand that's undone. The alternative is to save each day's history.
+- **Should saves be better guarded?** A browser that's killed may lose its last minute of saves. A
+  save that has been edited by hand can award stars, or lose a day's tapes with no message.
+- **May papers be passed to or from a self in the second when it sets off?** They may, so that a
+  handover at a window doesn't depend on which self has the lower number. Otherwise a self would
+  have to wait a second to be met.
+
 ## How to play
 
 - **Click a tourist** to collect their papers or hand them back, **a window** to queue for its
@@ -21,7 +37,8 @@ It's written in Stet, whose pages are experimental. It has only been tried in Ch
 - You win when every tourist has their stamped papers back by 1:00, with nothing flagged.
 
 The **?** button lists the keys, and **Show me** plays a solution. Your recordings and stars are
-kept in the browser. If two tabs have the same day open, each carries on from what the other records.
+kept in the browser. If two tabs have the same day open, each carries on from what the other
+records.
 
 ## The rules, and what's proved
 
@@ -41,7 +58,8 @@ aside.
 errand, a cut, Undo or starting over changes a tape. An errand changes only your own, and nothing on
 it before the second from which the errand counts. A cut changes one tape, and keeps it up to its
 last turn or pass before the cut. Which second an errand counts from, when orders are ignored, and
-what Undo brings back are only tested. So is opening the day again when another tab has changed it.
+what Undo brings back are only tested. So is that an errand records anything at all, and opening the
+day again when another tab has changed it.
 
 **An action that has become impossible is flagged with its cause.** It's proved that an action is
 flagged exactly when it's impossible, which `is_possible` in rules/obstacles.stet spells out. A
@@ -81,9 +99,9 @@ tested.
 
 The rest is only tested: which control does what, turning a click into actions, the clock's speed,
 which self you come back as, the browser's storage, the advice, and what's drawn. Generated clicks
-compare Undo with a plain stack, and a page test wins each day at par by clicking. Par is the best
-solution that was found, and isn't known to be the least. Tests check when each sound is due, but
-not how it sounds.
+compare Undo with a plain stack, and two tabs' saves with a count of turns. A page test wins each
+day at par by clicking. Par is the best solution that was found, and isn't known to be the least.
+Tests check when each sound is due, but not how it sounds.
 
 ## The code
 
