@@ -105,7 +105,7 @@ Tests check when each sound is due, but not how it sounds.
 
 ## The code
 
-It's all in site/src. proofs/found holds the proofs that `stet prove` saved after a long search.
+It's all in site/src.
 
 - rules/ has the station and its claims, the replay of the tapes, and the planning of an errand.
 - game/ has the days and their solutions, the state of play, what's saved, and the wording. Like
