@@ -43,19 +43,40 @@ pub fn click(errand: Errand, event: PointerEvent) {
   if event.click_count < 2 { send(errand) }
 }
 
-pub fn seek(second: Int) { @play.seek(second) }
+// The next five are for watching, so none of them changes a recording.
+pub fn seek(second: Int) {
+  claim @play.tapes == old @play.tapes
 
-pub fn toggle_clock() { @play.toggle_clock() }
+  @play.seek(second)
+}
 
-pub fn end_minute() { @play.end_minute() }
+pub fn toggle_clock() {
+  claim @play.tapes == old @play.tapes
 
-pub fn take_over(who: Int) { @play.take_over(who) }
+  @play.toggle_clock()
+}
+
+pub fn end_minute() {
+  claim @play.tapes == old @play.tapes
+
+  @play.end_minute()
+}
+
+pub fn take_over(who: Int) {
+  claim @play.tapes == old @play.tapes
+
+  @play.take_over(who)
+}
+
+pub fn resume() {
+  claim @play.tapes == old @play.tapes
+
+  @play.resume()
+}
 
 pub fn cut(who: Int, second: Int) { @play.cut(who, second) }
 
 pub fn start_over() { @play.start_over() }
-
-pub fn resume() { @play.resume() }
 
 pub fn undo() { @play.undo() }
 

@@ -1,8 +1,12 @@
-import json
 import random
 import test_tabs
-import test_tabs { BrowserTab }
-import ./player { click_through, open_game, text_of }
+import test_tabs { BrowserTab, css, wait }
+import ./game/game { blank_tapes }
+import ./game/solutions { solution }
+import ./player {
+  click_through, lane_of, open_game, open_save, saved_progress, see_ada_off, settle, text_of,
+}
+import ./rules/tape { Tape }
 
 with test_tabs
 
@@ -34,13 +38,87 @@ test "what there was no room to save outlasts another tab's save of a different 
   expect text_of(full, ".passing") == "A"
 }
 
+test "running the clock through your own past leaves it as it was" {
+  tab = open_game()
+  see_ada_off(tab)
+  recorded = lane_of(tab, 1)
+  tab.type("Time", "10")
+  tab.click("Run")
+  wait(2s)
+  tab.click("Pause")
+  expect text_of(tab, ".time") == "0:14"
+  expect lane_of(tab, 1) == recorded and text_of(tab, ".fate") == "Aboard by 0:31 | Needs you"
+}
+
+// Monday's solution, in which you're No. 2. With a flag, No. 3 has cut in at Photo.
+fn monday_save(has_flag: Bool) -> Progress {
+  var game = Game(:monday, solution(:monday) + List.filled(6, Tape {}), 2)
+  if has_flag { game.send(:queue(:photo)) }
+  var saved = Progress {}
+  saved.note(Game(:monday, game.tapes, 1))
+  saved
+}
+
+// Uses every control that shouldn't record, a few at a time.
+fn look_on(tab: BrowserTab, has_flag: Bool, round: Int) {
+  match round {
+    0 => {
+      tab.click(if tab.is_visible("Run") { "Run" } else { "Pause" })
+      wait(1s)
+      for label in ["Wait 1 s", "Run", "Pause"] { tab.click(label) }
+    }
+    1 => for key in ["r", "w", "q", "r", "r", "e"] { tab.press(key) }
+    2 => for second in ["25", "3", "60", "0"] { tab.type("Time", second) }
+    3 => for label in ["Play as No. 2", "Play as No. 1"] { tab.click(label) }
+    4 => {
+      for label in ["Queue at Exit", "Go to Bruno", "Pass papers with No. 1"] { tab.hover(label) }
+      tab.focus("Queue at Health")
+
+      // This is refused, since you have Bruno's papers.
+      tab.click("Go to Ada")
+      if has_flag { tab.click(css(".flags li:first-child .plain")) }
+    }
+    5 => {
+      for label in ["Show me", "Close", "How to play", "Close"] { tab.click(label) }
+      for day in [Day.monday, :tuesday, :monday] { player.open_day(tab, day) }
+    }
+    6 => if has_flag {
+      click_through(tab, ["End this minute"])
+    } else {
+      click_through(tab, ["Play it back", "Keep tinkering", "Play it back", "On to Tuesday"])
+    }
+    7 => {
+      tab.type("Time", "45")
+      click_through(tab, ["Run"])
+    }
+    else => tab.reload()
+  }
+}
+
+test "no control that's for watching changes a recording, on any day" {
+  set_time_limit(120s)
+
+  // The clock is stopped or running, in the middle of your tape.
+  (has_flag, is_running) = each((true, false), (true, true), (false, false))
+  before = monday_save(has_flag)
+  tab = open_save(before)
+  tab.type("Time", "10")
+  if is_running { tab.click("Run") }
+  look_on(tab, has_flag, each(0..9))
+  settle(tab)
+  after = saved_progress(tab)
+  expect after.game(:monday).tapes == before.game(:monday).tapes
+  expect after.game(:tuesday).tapes == blank_tapes()
+}
+
 type Step = take_a_turn | end_minute | undo | change_day | reload
 
 const two_days = [Day.monday, :tuesday]
 
 fn turns_saved(tab: BrowserTab, day: Day) -> Int {
-  saved = json.decode<Progress>(tab.stored(:local, "progress") else "")
-  saved.game(day).tapes.sum(tape => tape.actions.count(action => action is :step_up(_, _)))
+  saved_progress(tab)
+    .game(day).tapes
+    .sum(tape => tape.actions.count(action => action is :step_up(_, _)))
 }
 
 test "whatever two tabs do, a turn stays saved until the tab that took it undoes it" {

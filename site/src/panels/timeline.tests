@@ -1,15 +1,7 @@
-import test_tabs { BrowserTab, css }
-import ../player { click_through, open_day, open_game, see_ada_off, text_of }
+import test_tabs { css }
+import ../player { click_through, lane_of, open_day, open_game, see_ada_off, text_of }
 
 with test_tabs
-
-fn lane_of(tab: BrowserTab, number: Int) -> List<Text> {
-  stretches = ".lane[data-number='{number}'] [role=img]"
-  List.filled_by(
-    tab.count(css(stretches)),
-    i => tab.attribute(css("{stretches}:nth-child({i + 1})"), "aria-label") else "",
-  )
-}
 
 test "a lane shows each stretch of a self's minute, to scale" {
   tab = open_game()
