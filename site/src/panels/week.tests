@@ -1,5 +1,5 @@
 import test_tabs { css, wait }
-import ../player { click_through, open_day, open_game, see_ada_off, text_of }
+import ../player { click_through, lane_of, open_day, open_game, see_ada_off, text_of }
 
 with test_tabs
 
@@ -16,6 +16,28 @@ test "a day shows its own par, hours and arrivals, and they change with the cloc
   expect text_of(tab, ".who small") == "Waiting, with papers | Arrives at 0:15"
   tab.type("Time", "34")
   expect tab.count(css(".shutter")) == 0 and tab.count(css(".due")) == 0
+}
+
+test "a line that shuts early can be joined in its last second, and not in the next" {
+  (day, window, start, joins, turn) = each(
+    (Day.wednesday, "Visa", 4, "0:10", "0:34"),
+    (Day.friday, "Visa", 2, "0:08", "0:26"),
+    (Day.friday, "Exit", 26, "0:33", "0:49"),
+    (Day.saturday, "Visa", 19, "0:25", "0:39"),
+  )
+  tab = open_game()
+  open_day(tab, day)
+  tab.type("Time", "{start + 1}")
+  tab.click("Queue at {window}")
+  expect tab.has_text(
+    css(".toast"),
+    "You can't join the {window} line: it has to be joined by {joins}.",
+  )
+  expect lane_of(tab, 1) == []
+  tab.type("Time", "{start}")
+  tab.click("Queue at {window}")
+  expect lane_of(tab, 1)[1] == "{joins}–{turn}: wait in the {window} line"
+  expect lane_of(tab, 1)[2].starts_with(turn)
 }
 
 test "each day's tapes are kept through a change of day in mid-errand, and a reload" {
