@@ -124,6 +124,23 @@ test "a self can be taken over, but not between minutes, and an erased one is th
   expect game.you == 0
 }
 
+test "Undo keeps the last 1,000 steps" {
+  (pairs, kept) = each((20, 40), (501, 1000))
+  var game = monday()
+  for _ in 0..pairs {
+    game.send(:visit(0))
+    game.start_over()
+  }
+
+  for step in 0..kept {
+    expect game.can_undo()
+    game.undo()
+    expect game.selves_used() == 1 - step % 2
+  }
+
+  expect not game.can_undo()
+}
+
 type Click =
   | send(u8)
   | cut(who: u8, second: u8)
