@@ -38,6 +38,24 @@ test "what there was no room to save outlasts another tab's save of a different 
   expect text_of(full, ".passing") == "A"
 }
 
+test "Undo brings back a win that was started over, after a look at another day or a reload" {
+  tab = open_game()
+  see_ada_off(tab)
+  click_through(tab, ["End this minute", "Go to Bruno", "Queue at Photo", "Queue at Passport"])
+  click_through(tab, ["Queue at Visa", "Go to Bruno", "Keep tinkering", "Start over"])
+  if each(true, false) {
+    for day in [Day.tuesday, :monday] { player.open_day(tab, day) }
+  } else {
+    tab.reload()
+  }
+
+  expect text_of(tab, ".fate") == "Needs you | Needs you" and tab.count(css(".earned")) == 3
+  expect not tab.is_disabled("Undo")
+  tab.click("Undo")
+  expect text_of(tab, ".fate") == "Aboard by 0:31 | Aboard by 0:51"
+  expect tab.count(css(".lane")) == 2 and tab.count(css(".earned")) == 3
+}
+
 test "running the clock through your own past leaves it as it was" {
   tab = open_game()
   see_ada_off(tab)
