@@ -139,46 +139,70 @@ fn turns_saved(tab: BrowserTab, day: Day) -> Int {
     .sum(tape => tape.actions.count(action => action is :step_up(_, _)))
 }
 
-test "whatever two tabs do, a turn stays saved until the tab that took it undoes it" {
+// The steps that led to a day's recordings, as the number of turns that each goes back to. A tab
+// can only undo the last `own` of them.
+type Steps { undos: List<Int> = [], own: Int = 0 }
+
+fn Steps.add(edit self, turns: Int) {
+  @undos.push(turns)
+  @own += 1
+}
+
+test "whatever two tabs do, a turn stays saved until it's undone, and every step is remembered" {
   set_time_limit(120s)
   var dice = random.new(each(0..10))
   tabs = [open_game(), open_game()]
   var day_of = [0, 0], turns = [0, 0]
 
-  // For each tab, how many turns each of its Undos would go back to.
-  var undos = [List<Int>(), List<Int>()]
+  // These are for each day, and the first is for each tab too.
+  var known = [[Steps {}, Steps {}], [Steps {}, Steps {}]]
+  var saved = [Steps {}, Steps {}]
   for _ in 0..16 {
     here = dice.below(2)
     (there, tab, day) = (1 - here, tabs[here], day_of[here])
     before = turns[day]
+    var steps = copy known[here][day]
     match Step.all[dice.below(Step.all.size)] {
       :take_a_turn => {
         click_through(tab, ["Queue at Exit"])
-        undos[here].push(before)
+        steps.add(before)
         turns[day] += 1
       }
       :end_minute => {
         click_through(tab, ["End this minute"])
-        undos[here].push(before)
+        steps.add(before)
       }
       :undo => {
         tab.press("ctrl+z")
-        turns[day] = undos[here].pop() else before
+        if steps.own > 0 {
+          turns[day] = steps.undos.pop() else panic("a tab's own steps are among them")
+          steps.own -= 1
+        }
       }
       :change_day => {
         day_of[here] = 1 - day
         player.open_day(tab, two_days[1 - day])
-        undos[here].clear()
       }
       :reload => {
         tab.reload()
         player.open_day(tab, two_days[day])
         if tab.is_visible("Get in line") { tab.click("Get in line") }
-        undos[here].clear()
+        known[here] = saved
+        steps = saved[day]
       }
     }
 
-    if turns[day] != before and day_of[there] == day { undos[there].clear() }
+    if steps != known[here][day] {
+      known[here][day] = steps
+      saved[day] = Steps { ..steps, own: steps.undos.size }
+      if turns[day] != before or known[there][day].own == 0 {
+        known[there][day] = Steps { undos: steps.undos }
+      }
+    }
+
     expect two_days.map(saved_day => turns_saved(tab, saved_day)) == turns
+    for i, open in tabs {
+      expect open.is_disabled("Undo") == (known[i][day_of[i]].own == 0)
+    }
   }
 }
