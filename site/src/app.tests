@@ -75,6 +75,30 @@ test "Undo takes back an errand, even in the middle of it" {
   expect text_of(tab, ".time") == "0:04"
 }
 
+test "Redo goes back to the second that the clock showed, and stops it there" {
+  tab = open_game()
+  open_day(tab, :wednesday)
+  expect tab.is_disabled("Redo")
+  tab.click("Queue at Visa")
+  wait(500ms)
+  expect text_of(tab, ".time") == "0:11"
+  tab.click("Undo")
+  expect text_of(tab, ".time") == "0:00" and tab.count(css(".served")) == 0
+  if each(true, false) { tab.click("Redo") } else { tab.press("ctrl+shift+z") }
+  wait(5s)
+  expect text_of(tab, ".time") == "0:11" and tab.count(css(".served")) == 1
+  expect tab.is_disabled("Redo") and not tab.is_disabled("Undo")
+}
+
+test "Redo outlasts a move of the clock, a change of self and a refusal, but not a new step" {
+  tab = open_game()
+  click_through(tab, ["Go to Ada", "End this minute", "Go to Bruno", "Undo"])
+  click_through(tab, ["Go to Ada", "Play as No. 1", "Wait 1 s"])
+  expect tab.has_text(css(".toast"), "No. 1 has them.") and not tab.is_disabled("Redo")
+  tab.click(each("Queue at Photo", "Erase No. 1", "Start over", "End this minute"))
+  expect tab.is_disabled("Redo")
+}
+
 test "sound stays off after a reload, and a minute plays through with it on" {
   set_time_limit(120s)
   tab = open_game()

@@ -4,7 +4,7 @@ import ./game/advice
 import ./rules/papers { Stamp }
 import ./session
 
-pub type Order = queue(Stamp) | visit | wait | go_back | toggle_clock | end_minute | undo
+pub type Order = queue(Stamp) | visit | wait | go_back | toggle_clock | end_minute | undo | redo
 
 pub const commands: List<Command<Order>> = Stamp.all.map(queue_command) + [
   Command { id: :visit, label: "Go to the next tourist, or hand papers back", keys: "t" },
@@ -13,6 +13,7 @@ pub const commands: List<Command<Order>> = Stamp.all.map(queue_command) + [
   Command { id: :toggle_clock, label: "Run or pause the clock", keys: "r" },
   Command { id: :end_minute, label: "End this minute", keys: "e" },
   Command { id: :undo, label: "Undo", keys: "mod+z" },
+  Command { id: :redo, label: "Redo", keys: "mod+shift+z" },
 ]
 
 fn queue_command(window: Stamp) -> Command<Order> {
@@ -37,5 +38,6 @@ pub fn press(event: KeyEvent) {
     :toggle_clock => session.toggle_clock()
     :end_minute => session.end_minute()
     :undo => session.undo()
+    :redo => session.redo()
   }
 }

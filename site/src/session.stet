@@ -80,6 +80,8 @@ pub fn start_over() { @play.start_over() }
 
 pub fn undo() { @play.undo() }
 
+pub fn redo() { @play.redo() }
+
 pub fn best(day: Day) -> Int? { @progress.value.best(day) }
 
 pub fn begin() { @has_begun = true }

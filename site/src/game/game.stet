@@ -1,10 +1,10 @@
 // One day's play: the tapes so far, which self you are, and what the clock is doing.
-import extra/undo
 import ../rules/errands { Errand }
 import ../rules/level { Level, minute }
 import ../rules/replay { Replay }
 import ../rules/tape { Tape }
 import ./days { Day }
+import ./history { History, Snapshot }
 
 pub const max_selves = 8
 
@@ -12,9 +12,6 @@ pub const max_selves = 8
 pub const train_gone = 65.0
 
 pub type Phase = paused | running(until: Int) | waiting | departing | rewinding | won
-
-// What Undo brings back.
-type Snapshot { tapes: List<Tape>, you: Int, second: Int }
 
 // There's a tape for every self that could be, and a self whose tape is blank stays out of the
 // hall.
@@ -26,7 +23,7 @@ pub type Game {
   pub readonly you: Int,
   pub readonly clock: F64 = 0.0,
   pub readonly phase: Phase = :paused,
-  history: undo.History<Snapshot>,
+  pub readonly history: History,
 }
   // The win, the flags and the stars are read from the replay, so it's never out of date.
   claim @level == @day.level()
@@ -34,7 +31,7 @@ pub type Game {
   // The finale is only reached with tapes that win.
   claim if @phase is :won { @replay.is_success(@level) }
   // Nothing else changes a recording, whatever is added later.
-  claim every pub method except [send, cut, start_over, undo] { @tapes == old @tapes }
+  claim every pub method except [send, cut, start_over, undo, redo] { @tapes == old @tapes }
   claim every pub method { @day == old @day }
 
 pub fn blank_tapes() -> List<Tape> { List.filled(max_selves, Tape {}) }
@@ -45,7 +42,7 @@ pub fn Game.new(day: Day, take tapes: List<Tape>, you: Int) -> Game {
 
   level = day.level()
   replay = Replay(level, tapes)
-  var game = Game { day, level, tapes, replay, you, history: undo.History<Snapshot>.new() }
+  var game = Game { day, level, tapes, replay, you, history: History {} }
   game.stop_at(game.end_of_your_tape())
   game
 }
@@ -151,11 +148,16 @@ pub fn Game.start_over(edit self) {
 // Goes back from the finale to the tapes that won.
 pub fn Game.resume(edit self) { @stop_at(@end_of_your_tape()) }
 
-pub fn Game.can_undo(self) -> Bool { @history.can_undo() }
+pub fn Game.can_undo(self) -> Bool { not @history.undos.is_empty() }
+
+pub fn Game.can_redo(self) -> Bool { not @history.redos.is_empty() }
 
 pub fn Game.undo(edit self) {
-  var snapshot = Snapshot { tapes: @tapes, you: @you, second: @cue() }
-  if @history.undo(edit snapshot) { @restore(snapshot) }
+  if @history.undo(@snapshot(@second())) is some(step) { @restore(step) }
+}
+
+pub fn Game.redo(edit self) {
+  if @history.redo(@snapshot(@second())) is some(step) { @restore(step) }
 }
 
 // Moves the clock by this much of the player's own time.
@@ -202,9 +204,9 @@ fn Game.stop_at(edit self, second: Int) {
   @phase = :paused
 }
 
-fn Game.remember(edit self, second: Int) {
-  @history.record(Snapshot { tapes: @tapes, you: @you, second })
-}
+fn Game.snapshot(self, second: Int) -> Snapshot { Snapshot { tapes: @tapes, you: @you, second } }
+
+fn Game.remember(edit self, second: Int) { @history.record(@snapshot(second)) }
 
 fn Game.restore(edit self, snapshot: Snapshot) {
   // This leaves the finale first, since the tapes that come back may not win.

@@ -124,7 +124,7 @@ test "a self can be taken over, but not between minutes, and an erased one is th
   expect game.you == 0
 }
 
-test "Undo keeps the last 1,000 steps" {
+test "Undo keeps the last 1,000 steps, and Redo brings them all back" {
   (pairs, kept) = each((20, 40), (501, 1000))
   var game = monday()
   for _ in 0..pairs {
@@ -139,6 +139,13 @@ test "Undo keeps the last 1,000 steps" {
   }
 
   expect not game.can_undo()
+  for step in 0..kept {
+    expect game.can_redo()
+    game.redo()
+    expect game.selves_used() == 1 - step % 2
+  }
+
+  expect not game.can_redo()
 }
 
 type Click =
@@ -151,6 +158,7 @@ type Click =
   | start_over
   | resume
   | undo
+  | redo
   | frame
   | next_phase
 
@@ -171,6 +179,7 @@ fn make(edit game: Game, click: Click) {
     :start_over => game.start_over()
     :resume => game.resume()
     :undo => game.undo()
+    :redo => game.redo()
     :frame => game.advance(0.25)
     :next_phase => {
       phase = copy game.phase
@@ -179,12 +188,13 @@ fn make(edit game: Game, click: Click) {
   }
 }
 
-test "whatever is clicked, Undo agrees with a plain stack, and the game can be saved" (
+test "whatever is clicked, Undo and Redo agree with plain stacks, and the game can be saved" (
   clicks: Clicks,
 ) {
   // Starting from a win lets a few clicks reach the finale, and spoil it.
   var game = Game(:wednesday, solution(:wednesday) + List.filled(6, Tape {}), 1)
   var stack = List<(List<Tape>, Int)>(), saved = Progress {}
+  var undone = List<(List<Tape>, Int, Int)>()
   for click in clicks {
     was = copy game
     make(edit game, click)
@@ -195,12 +205,26 @@ test "whatever is clicked, Undo agrees with a plain stack, and the game can be s
       else => was.phase is :paused | :waiting | :running(_) and game.phase is :departing
     }
 
-    if is_a_step { stack.push((was.tapes, was.you)) }
+    if is_a_step {
+      stack.push((was.tapes, was.you))
+      undone.clear()
+    }
+
     if click is :undo {
+      if not stack.is_empty() { undone.push((was.tapes, was.you, was.second())) }
       expect (game.tapes, game.you) == (stack.pop() else (was.tapes, was.you))
     }
 
-    expect game.can_undo() == not stack.is_empty()
+    if click is :redo {
+      if undone.pop() is some(step) {
+        stack.push((was.tapes, was.you))
+        expect (game.tapes, game.you, game.second()) == step and game.phase == :paused
+      } else {
+        expect game == was
+      }
+    }
+
+    expect game.can_undo() == not stack.is_empty() and game.can_redo() == not undone.is_empty()
     expect not advice.prompt(game).is_empty()
 
     saved.note(game)

@@ -10,6 +10,5 @@
 .tick { stroke: var(--ink); stroke-width: 3; }
 .hand { fill: var(--alarm); stroke: var(--alarm); stroke-width: 2.5; }
 
-.buttons { display: grid; grid-template-columns: repeat(3, 1fr); gap: 0.4rem; }
-.buttons button { padding-inline: 0.25rem; }
+.buttons { display: grid; grid-template-columns: repeat(2, 1fr); gap: 0.4rem; }
 .buttons .primary { grid-column: 1 / -1; }

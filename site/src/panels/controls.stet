@@ -26,6 +26,9 @@ pub view Controls(play: Game) {
       <button disabled={not play.can_undo()} on.click={session.undo()}>
         <Icon name={icons.undo_2}/>"Undo"
       </button>
+      <button disabled={not play.can_redo()} on.click={session.redo()}>
+        <Icon name={icons.redo_2}/>"Redo"
+      </button>
       <button disabled={@is_locked} on.click={session.seek(play.cue() + 1)}>"Wait 1 s"</button>
       <button disabled={@is_locked} on.click={session.toggle_clock()}>
         if play.phase is :paused {

@@ -24,6 +24,13 @@ test "keys move the clock, press what has the focus, and undo" {
   expect text_of(tab, ".time") == "0:02"
 }
 
+test "Redo is listed with the keys" {
+  tab = open_game()
+  tab.click("How to play")
+  expect tab.texts(css("dialog dt")).last() == "Redo"
+  expect tab.texts(css("dialog dd")).last() == "Ctrl Shift Z"
+}
+
 test "going back a second in the middle of a long errand doesn't skip to its end" {
   tab = open_game()
   open_day(tab, :wednesday)
