@@ -5,12 +5,15 @@ import ./game/days { Day }
 import ./game/progress { Progress }
 import ./game/advice
 import ./game/game { Game }
+import ./game/shelf { Shelf }
 import ./game/words
 import ./rules/errands { Errand }
 
 live progress = storage.slot("progress", Progress {}, on.outside_change: catch_up())
 
-pub var play: Game = @progress.value.game(@progress.value.today)
+var shelf = Shelf()
+
+pub var play: Game = @shelf.open(@progress.value, @progress.value.today)
 
 pub var has_begun: Bool = @progress.value.has_begun()
 
@@ -90,17 +93,22 @@ pub fn open_day(day: Day) {
   begin()
   if day == @play.day { return }
   @aim = none
-  @play = @progress.value.game(day)
+  @play = @shelf.open(@progress.value, day)
 }
 
-// Carries on from what another tab has recorded on this day. That starts Undo afresh, so that it
+// Carries on from what another tab has recorded. That starts the day's Undo afresh, so that it
 // can't take the other tab's work back.
 fn catch_up() {
-  if @progress.value.has_other_tapes(@play) { @play = @progress.value.game(@play.day) }
+  @shelf.catch_up(@progress.value)
+  if @progress.value.has_other_tapes(@play.day, @play.tapes) {
+    @play = @progress.value.game(@play.day)
+  }
 }
 
 task save {
-  restart on @play.day, @play.tapes, @play.you
+  restart on @play.day, @play.tapes, @play.you, @play.history
+
+  @shelf.put(@play)
 
   // What came from another tab isn't saved back, since that tab may have moved on by now.
   if @progress.value.is_up_to_date(@play) { return }

@@ -26,6 +26,8 @@ test "a game outlasts a save that's cleared or spoiled from outside" {
   misfit = `{"records":[{"day":"monday","tapes":[],"you":0}]}`
   tab.store(:local, "progress", each("\{}", "nonsense", misfit))
   expect text_of(tab, ".passing") == "A" and not tab.is_disabled("Undo")
+  for day in [Day.tuesday, :monday] { player.open_day(tab, day) }
+  expect text_of(tab, ".passing") == "A" and not tab.is_disabled("Undo")
 }
 
 test "what there was no room to save outlasts another tab's save of a different day" {
@@ -54,6 +56,44 @@ test "Undo brings back a win that was started over, after a look at another day 
   tab.click("Undo")
   expect text_of(tab, ".fate") == "Aboard by 0:31 | Aboard by 0:51"
   expect tab.count(css(".lane")) == 2 and tab.count(css(".earned")) == 3
+}
+
+test "each day has an Undo and a Redo of its own" {
+  tab = open_game()
+  see_ada_off(tab)
+  click_through(tab, ["Undo", "Undo"])
+  player.open_day(tab, :tuesday)
+  expect tab.is_disabled("Undo") and tab.is_disabled("Redo")
+  click_through(tab, ["Go to Cleo"])
+  player.open_day(tab, :monday)
+  expect not tab.is_disabled("Redo")
+  for second in ["5", "18"] { tab.type("Time", second) }
+  expect not tab.is_disabled("Redo")
+  click_through(tab, ["Queue at Health"])
+  expect tab.is_disabled("Redo")
+  player.open_day(tab, :tuesday)
+  expect text_of(tab, ".passing") == "C"
+  tab.click("Undo")
+  expect lane_of(tab, 1) == [] and tab.is_disabled("Undo")
+  player.open_day(tab, :monday)
+  expect text_of(tab, ".served") == "A | A"
+}
+
+test "a tab forgets its steps on a day that another has changed, though it was showing a different one" {
+  first = open_game()
+  click_through(first, ["Go to Ada", "Queue at Health", "Undo"])
+  player.open_day(first, :tuesday)
+  click_through(first, ["Go to Cleo"])
+  second = test_tabs.open_tab("/")
+  player.open_day(second, :monday)
+  second.click("Queue at Photo")
+  is_taken_back = each(false, true)
+  if is_taken_back { second.click("Undo") }
+  expect not first.is_disabled("Undo")
+  player.open_day(first, :monday)
+  expect text_of(first, ".passing") == "A"
+  expect first.count(css(".served.stamp-photo")) == if is_taken_back { 0 } else { 1 }
+  expect first.is_disabled("Undo") and first.is_disabled("Redo")
 }
 
 test "running the clock through your own past leaves it as it was" {

@@ -37,12 +37,13 @@ pub type Game {
 pub fn blank_tapes() -> List<Tape> { List.filled(max_selves, Tape {}) }
 
 // Picks up where `you` left off.
-pub fn Game.new(day: Day, take tapes: List<Tape>, you: Int) -> Game {
+pub fn Game.new(day: Day, take tapes: List<Tape>, you: Int, take history: History = History {}) -> Game {
   claim result.day == day and result.tapes == tapes and result.you == you
+  claim result.history == history
 
   level = day.level()
   replay = Replay(level, tapes)
-  var game = Game { day, level, tapes, replay, you, history: History {} }
+  var game = Game { day, level, tapes, replay, you, history }
   game.stop_at(game.end_of_your_tape())
   game
 }

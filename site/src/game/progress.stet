@@ -65,8 +65,8 @@ pub fn Progress.is_up_to_date(self, game: Game) -> Bool {
 }
 
 // A save that has been cleared or spoiled has no tapes to offer.
-pub fn Progress.has_other_tapes(self, game: Game) -> Bool {
-  @record_of(game.day) is some(record) and record.fits() and record.tapes != game.tapes
+pub fn Progress.has_other_tapes(self, day: Day, tapes: [Tape]) -> Bool {
+  @record_of(day) is some(record) and record.fits() and record.tapes != tapes
 }
 
 fn Record.fits(self) -> Bool {
