@@ -11,7 +11,7 @@ import ./rules/errands { Errand }
 
 live progress = storage.slot("progress", Progress {}, on.outside_change: catch_up())
 
-var shelf = Shelf()
+var shelf = Shelf(@progress.value, day => Storage.get(:local, steps_key(day)))
 
 pub var play: Game = @shelf.open(@progress.value, @progress.value.today)
 
@@ -105,15 +105,25 @@ fn catch_up() {
   }
 }
 
+fn steps_key(day: Day) -> Text { "steps/{day.name}" }
+
 task save {
   restart on @play.day, @play.tapes, @play.you, @play.history
 
-  @shelf.put(@play)
+  @shelf.put(@play, Storage.get(:local, steps_key(@play.day)))
 
   // What came from another tab isn't saved back, since that tab may have moved on by now.
-  if @progress.value.is_up_to_date(@play) { return }
-  current = copy @play
-  @progress.change(it => it.note(current))
+  if not @progress.value.is_up_to_date(@play) {
+    current = copy @play
+    @progress.change(it => it.note(current))
+  }
+
+  // Steps mustn't replace those that led to the saved recordings. So they wait while saving fails,
+  // and since the slot hears no other tab meanwhile, it has to catch up before they go.
+  @progress.read_again()
+  if not @progress.has_failed {
+    @shelf.save((day, text) => Storage.set(:local, steps_key(day), text))
+  }
 }
 
 task keep_time {

@@ -58,6 +58,113 @@ test "Undo brings back a win that was started over, after a look at another day 
   expect tab.count(css(".lane")) == 2 and tab.count(css(".earned")) == 3
 }
 
+test "Redo outlasts a reload" {
+  tab = open_game()
+  see_ada_off(tab)
+  click_through(tab, ["Undo", "Undo"])
+  expect text_of(tab, ".time") == "0:18" and tab.count(css(".booklet .given")) == 1
+  tab.reload()
+  tab.click("Redo")
+  expect text_of(tab, ".time") == "0:28"
+  tab.click("Redo")
+  expect text_of(tab, ".time") == "0:31" and tab.count(css(".passenger")) == 1
+  expect tab.is_disabled("Redo")
+}
+
+// Clicks Undo or Redo until it's disabled, and returns how many times it worked.
+fn use_up(tab: BrowserTab, button: Str) -> Int {
+  var clicks = 0
+  while not tab.is_disabled(button) {
+    tab.click(button)
+    clicks += 1
+  }
+
+  clicks
+}
+
+test "every step outlasts a change of day, and 20 each way outlast a reload" {
+  set_time_limit(120s)
+  tab = open_game()
+  for _ in 0..21 {
+    tab.click("Go to Ada")
+    tab.click("Start over")
+  }
+
+  for day in [Day.tuesday, :monday] { player.open_day(tab, day) }
+  expect use_up(tab, "Undo") == 42 and use_up(tab, "Redo") == 42
+  for _ in 0..21 { tab.click("Undo") }
+  player.open_day(tab, :tuesday)
+  tab.reload()
+  player.open_day(tab, :monday)
+  expect use_up(tab, "Undo") == 20 and use_up(tab, "Redo") == 40
+}
+
+test "a reload has the steps that led to the recordings, whichever tab took them" {
+  (first, second) = (open_game(), open_game())
+  click_through(first, ["Go to Ada"])
+  click_through(second, ["Queue at Photo"])
+  for day in [Day.tuesday, :monday] { player.open_day(first, day) }
+  click_through(first, ["Queue at Passport", "Undo"])
+  expect first.is_disabled("Undo")
+  first.reload()
+  expect use_up(first, "Undo") == 2 and lane_of(first, 1) == []
+  expect use_up(first, "Redo") == 3 and text_of(first, ".time") == "0:28"
+}
+
+test "a save from before steps were kept opens, with nothing to undo" {
+  tab = open_game()
+  blanks = `,{"actions":[]}`.repeat(7)
+  tapes =
+    `[{"actions":[{"walk":{"tourist":1}},"wait","wait",{"pass":[1,"owner",{"me":0}]}]}` + blanks
+  tab.store(
+    :local,
+    "progress",
+    `{"today":"monday","records":[{"day":"monday","tapes":` + tapes + `],"you":0,"best":2}]}`,
+  )
+  tab.reload()
+  expect text_of(tab, ".passing") == "B" and tab.count(css(".earned")) == 3
+  expect tab.is_disabled("Undo") and tab.is_disabled("Redo")
+}
+
+test "spoiled steps cost no recordings, no stars and no other day's steps" {
+  tab = open_save(monday_save(false))
+  tab.click("Erase No. 2")
+  player.open_day(tab, :tuesday)
+  tab.click("Go to Cleo")
+  tab.store(
+    :local,
+    "steps/monday",
+    each("nonsense", "\{}", tab.stored(:local, "steps/tuesday") else ""),
+  )
+  tab.reload()
+  expect not tab.is_disabled("Undo")
+  player.open_day(tab, :monday)
+  expect tab.is_disabled("Undo") and tab.count(css(".earned")) == 3
+  expect text_of(tab, ".fate") == "Aboard by 0:31 | Needs you"
+}
+
+test "steps that there was no room for are saved once there is" {
+  tab = open_game()
+  tab.set_storage_full(true)
+  tab.click("Go to Ada")
+  tab.set_storage_full(false)
+  player.open_day(tab, :tuesday)
+  tab.reload()
+  player.open_day(tab, :monday)
+  expect use_up(tab, "Undo") == 1
+}
+
+test "a tab whose recordings can't be saved doesn't save over another's steps" {
+  (full, other) = (open_game(), open_game())
+  full.set_storage_full(true)
+  click_through(full, ["Go to Ada"])
+  full.set_storage_full(false)
+  click_through(other, ["Go to Bruno"])
+  full.click("Undo")
+  other.reload()
+  expect text_of(other, ".passing") == "B" and use_up(other, "Undo") == 1
+}
+
 test "each day has an Undo and a Redo of its own" {
   tab = open_game()
   see_ada_off(tab)

@@ -37,7 +37,12 @@ pub type Game {
 pub fn blank_tapes() -> List<Tape> { List.filled(max_selves, Tape {}) }
 
 // Picks up where `you` left off.
-pub fn Game.new(day: Day, take tapes: List<Tape>, you: Int, take history: History = History {}) -> Game {
+pub fn Game.new(
+  day: Day,
+  take tapes: List<Tape>,
+  you: Int,
+  take history: History = History {},
+) -> Game {
   claim result.day == day and result.tapes == tapes and result.you == you
   claim result.history == history
 

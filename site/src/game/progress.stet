@@ -69,11 +69,13 @@ pub fn Progress.has_other_tapes(self, day: Day, tapes: [Tape]) -> Bool {
   @record_of(day) is some(record) and record.fits() and record.tapes != tapes
 }
 
-fn Record.fits(self) -> Bool {
-  tourists = @day.level().tourists.size
-  @tapes.size == max_selves
-    and 0 <= @you < max_selves
-    and @tapes.all(
+fn Record.fits(self) -> Bool { fits_day(@day, @tapes, @you) }
+
+pub fn fits_day(day: Day, tapes: [Tape], you: Int) -> Bool {
+  tourists = day.level().tourists.size
+  tapes.size == max_selves
+    and 0 <= you < max_selves
+    and tapes.all(
       tape => tape.actions.size <= minute and tape.actions.all(action => fits(action, tourists))
     )
 }
