@@ -1,6 +1,6 @@
 // What the page tests do over and over.
 import json
-import test_tabs { BrowserTab, css, open_tab, wait }
+import test_tabs { BrowserTab, css, open_blank_tab, open_tab, wait }
 import ./game/days { Day }
 import ./game/progress { Progress }
 
@@ -16,11 +16,11 @@ pub fn open_game() -> BrowserTab {
 
 // Opens the game in a browser that has only this saved.
 pub fn open_save(progress: Progress) -> BrowserTab {
-  tab = open_tab("/")
-  tab.set_frame_rate(4)
-  tab.click("Turn sound off")
+  tab = open_blank_tab()
+  tab.store(:local, "sound", "false")
   tab.store(:local, "progress", json.encode(progress))
-  tab.reload()
+  tab.visit("/")
+  tab.set_frame_rate(4)
   tab
 }
 
