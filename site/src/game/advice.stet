@@ -2,7 +2,7 @@
 import ../rules/errands { Errand, Outing }
 import ../rules/level { minute }
 import ../rules/papers { Stamp }
-import ../rules/replay { Replay }
+import ../rules/replay { Flag, Replay }
 import ../rules/station { Station }
 import ./game { Game, max_selves }
 import ./words
@@ -17,12 +17,16 @@ pub fn forecast(game: Game, errand: Errand) -> Forecast {
   var text = words.outing(game.level, outing)
   if is_recording_over(game) { text.add(" That replaces the rest of your minute.") }
 
-  var tapes = copy game.tapes
-  tapes[game.you] = outing.tape
   known = game.replay.flags()
-  fresh = Replay(game.level, tapes).flags().first_where(flag => not known.has(flag))
+  fresh = flags_after(game, outing).first_where(flag => not known.has(flag))
   if fresh is some(flag) { text.add(" But then {words.flag(game.level, flag)}") }
   Forecast { text, is_trouble: fresh is not none, outing }
+}
+
+fn flags_after(game: Game, outing: Outing) -> List<Flag> {
+  var tapes = copy game.tapes
+  tapes[game.you] = outing.tape
+  Replay(game.level, tapes).flags()
 }
 
 fn is_recording_over(game: Game) -> Bool { game.cue() < game.tapes[game.you].actions.size }
@@ -32,7 +36,13 @@ pub fn prompt(game: Game) -> Text {
   if game.phase is :rewinding { return "…and the minute begins again." }
   if game.is_solved() { return "Everyone catches the train!" }
   if game.replay.flags().first() is some(flag) {
-    return "At {words.time(flag.second)}, {words.flag(game.level, flag)}"
+    remedy = if is_mended_by_taking_papers(game, flag) {
+      " Click that self to take the papers."
+    } else {
+      ""
+    }
+
+    return "At {words.time(flag.second)}, {words.flag(game.level, flag)}{remedy}"
   }
 
   if is_recording_over(game) {
@@ -42,6 +52,23 @@ pub fn prompt(game: Game) -> Text {
   if when_free(game).carried_by(game.you) is some(tourist) { return with_papers(game, tourist) }
 
   with_free_hands(game)
+}
+
+// Whether the flag is on a place-holder whose papers can't be stamped, and a click on that self
+// would take them, clear the flag and raise no other.
+fn is_mended_by_taking_papers(game: Game, flag: Flag) -> Bool {
+  if flag.action is not :step_up(_, none) or flag.cause is not :lacks(_) | :already_has(_) {
+    return false
+  }
+
+  outing = errands.plan(game.level, game.tapes, game.you, game.cue(), :meet(flag.who)) catch _ {
+    return false
+  }
+
+  known = game.replay.flags()
+  outing.deed is :pass(_, from, _)
+    and from == :me(flag.who)
+    and flags_after(game, outing).all(left => left != flag and known.has(left))
 }
 
 // The station as your next errand would find it, once any walk or turn is over.

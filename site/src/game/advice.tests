@@ -102,8 +102,63 @@ test "a self who holds two places is flagged at the second only until the papers
   for errand in [Errand.visit(0), :queue(:photo), :queue(:passport), :meet(0)] { game.send(errand) }
   expect prompt(game)
     == "At 0:49, No. 1 can't get the papers in its hand stamped at Exit: they need the Customs stamp first."
+      + " Click that self to take the papers."
   game.send(:meet(0))
   expect prompt(game) == "Click the Health window to get Kofi's papers stamped."
+}
+
+// Gives each self its errands in turn, and leaves you as the last.
+fn played(day: Day, parts: [List<Errand>]) -> Game {
+  var game = Game(day, blank_tapes(), 0)
+  for who, part in parts {
+    game = Game(day, game.tapes, who)
+    for errand in part { game.send(errand) }
+  }
+
+  game
+}
+
+test "papers that already have a place-holder's stamp can be taken back too" {
+  game = played(:wednesday, [
+    [:queue(:visa), :queue(:photo)],
+    [:visit(0), :queue(:photo), :queue(:passport), :meet(0)],
+  ])
+  expect prompt(game).ends_with("they already have that stamp. Click that self to take the papers.")
+}
+
+test "taking the papers isn't advised if another self would then be flagged" {
+  // No. 3 takes them from No. 1 after its turn.
+  var game = played(:wednesday, [[:queue(:visa)], [:visit(0), :meet(0)], []])
+  game.seek(45)
+  game.send(:meet(0))
+  game = Game(:wednesday, game.tapes, 1)
+  expect forecast(game, :meet(0)).text.contains("But then No. 3 can't")
+  expect prompt(game).ends_with("they need the Passport stamp first.")
+}
+
+test "taking the papers is advised for just the selves and seconds from which it works" {
+  set_time_limit(120s)
+  flagged = each(
+    played(:friday, [
+      [:queue(:visa), :queue(:exit)],
+      [:visit(0), :queue(:photo), :queue(:passport), :meet(0)],
+    ]),
+    played(:wednesday, [[:queue(:visa)], [:visit(0), :meet(0), :visit(1)]]),
+  )
+  var advised = 0
+  for you in 0..3 {
+    for second in 0..=minute {
+      var game = Game(flagged.day, flagged.tapes, you)
+      game.seek(second)
+      is_advised = prompt(game).ends_with("Click that self to take the papers.")
+      game.send(:meet(0)) catch _ {}
+      has_taken = game.tapes[you].actions.last() is some(:pass(_, :me(0), _))
+      expect is_advised == (has_taken and game.replay.flags().is_empty())
+      if is_advised { advised += 1 }
+    }
+  }
+
+  expect advised > 20
 }
 
 // The errands that the prompt's words tell you to click.
@@ -119,9 +174,8 @@ fn suggested(game: Game) -> List<Errand> {
   }
 
   for who in game.cast() {
-    if text.contains("Click that self") and text.starts_with(words.number(who)) {
-      found.push(:meet(who))
-    }
+    is_named = text.starts_with(words.number(who)) or text.contains(", {words.number(who)} can't")
+    if text.contains("Click that self") and is_named { found.push(:meet(who)) }
   }
 
   found

@@ -71,3 +71,18 @@ test "nothing is forecast once the pointer and the focus have left the hall" {
   tab.focus("Show me")
   expect text_of(tab, ".advice").starts_with(expected) and tab.count(css(".route, .proposal")) == 0
 }
+
+test "on Friday, the advice says to take Kofi's papers back for as long as that clears the flag" {
+  tab = open_game()
+  open_day(tab, :friday)
+  click_through(tab, ["Queue at Visa", "Queue at Exit", "End this minute", "Go to Kofi"])
+  click_through(tab, ["Queue at Photo", "Queue at Passport", "Pass papers with No. 1"])
+  trouble = "At 0:49, No. 1 can't get the papers in its hand stamped at Exit: they need the Customs stamp first."
+  expect text_of(tab, ".time") == "0:22"
+  expect text_of(tab, ".advice") == "{trouble} Click that self to take the papers."
+  tab.type("Time", "55")
+  expect text_of(tab, ".advice") == trouble and tab.count(css(".flags")) == 1
+  tab.type("Time", "22")
+  click_through(tab, ["Pass papers with No. 1"])
+  expect tab.count(css(".flags")) == 0
+}
