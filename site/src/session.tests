@@ -276,7 +276,7 @@ test "no control that's for watching changes a recording, on any day" {
   expect after.game(:tuesday).tapes == blank_tapes()
 }
 
-type Step = take_a_turn | end_minute | undo | change_day | reload
+type Step = take_a_turn | end_minute | undo | redo | change_day | reload
 
 const two_days = [Day.monday, :tuesday]
 
@@ -288,11 +288,12 @@ fn turns_saved(tab: BrowserTab, day: Day) -> Int {
 
 // The steps that led to a day's recordings, as the number of turns that each goes back to. A tab
 // can only undo the last `own` of them.
-type Steps { undos: List<Int> = [], own: Int = 0 }
+type Steps { undos: List<Int> = [], own: Int = 0, redos: List<Int> = [] }
 
 fn Steps.add(edit self, turns: Int) {
   @undos.push(turns)
   @own += 1
+  @redos.clear()
 }
 
 test "whatever two tabs do, a turn stays saved until it's undone, and every step is remembered" {
@@ -324,6 +325,15 @@ test "whatever two tabs do, a turn stays saved until it's undone, and every step
         if steps.own > 0 {
           turns[day] = steps.undos.pop() else panic("a tab's own steps are among them")
           steps.own -= 1
+          steps.redos.push(before)
+        }
+      }
+      :redo => {
+        tab.press("ctrl+shift+z")
+        if steps.redos.pop() is some(after) {
+          steps.undos.push(before)
+          steps.own += 1
+          turns[day] = after
         }
       }
       :change_day => {
@@ -342,7 +352,8 @@ test "whatever two tabs do, a turn stays saved until it's undone, and every step
     if steps != known[here][day] {
       known[here][day] = steps
       saved[day] = Steps { ..steps, own: steps.undos.size }
-      if turns[day] != before or known[there][day].own == 0 {
+      has_none = known[there][day].own == 0 and known[there][day].redos.is_empty()
+      if turns[day] != before or has_none {
         known[there][day] = Steps { undos: steps.undos }
       }
     }
@@ -350,6 +361,7 @@ test "whatever two tabs do, a turn stays saved until it's undone, and every step
     expect two_days.map(saved_day => turns_saved(tab, saved_day)) == turns
     for i, open in tabs {
       expect open.is_disabled("Undo") == (known[i][day_of[i]].own == 0)
+      expect open.is_disabled("Redo") == known[i][day_of[i]].redos.is_empty()
     }
   }
 }
