@@ -99,6 +99,8 @@ pub fn open_day(day: Day) {
 // Carries on from what another tab has recorded. That starts the day's Undo afresh, so that it
 // can't take the other tab's work back.
 fn catch_up() {
+  claim @play.tapes == old @play.tapes or not (@play.can_undo() or @play.can_redo())
+
   @shelf.catch_up(@progress.value)
   if @progress.value.has_other_tapes(@play.day, @play.tapes) {
     @play = @progress.value.game(@play.day)

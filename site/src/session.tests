@@ -353,9 +353,7 @@ test "whatever two tabs do, a turn stays saved until it's undone, and every step
       known[here][day] = steps
       saved[day] = Steps { ..steps, own: steps.undos.size }
       has_none = known[there][day].own == 0 and known[there][day].redos.is_empty()
-      if turns[day] != before or has_none {
-        known[there][day] = Steps { undos: steps.undos }
-      }
+      if turns[day] != before or has_none { known[there][day] = Steps { undos: steps.undos } }
     }
 
     expect two_days.map(saved_day => turns_saved(tab, saved_day)) == turns

@@ -33,6 +33,15 @@ pub type Game {
   // Nothing else changes a recording, whatever is added later.
   claim every pub method except [send, cut, start_over, undo, redo] { @tapes == old @tapes }
   claim every pub method { @day == old @day }
+  // Whatever changes one leaves a step back to how it was, and nothing to redo.
+  claim every pub method except [undo, redo] {
+    (@tapes == old @tapes and @history == old @history)
+      or (@history.undos.last() is some(step) and step.tapes == old @tapes and not @can_redo())
+  }
+  // And only a step touches Undo or Redo.
+  claim every pub method except [send, cut, start_over, end_minute, advance, undo, redo] {
+    @history == old @history
+  }
 
 pub fn blank_tapes() -> List<Tape> { List.filled(max_selves, Tape {}) }
 
@@ -159,11 +168,57 @@ pub fn Game.can_undo(self) -> Bool { not @history.undos.is_empty() }
 pub fn Game.can_redo(self) -> Bool { not @history.redos.is_empty() }
 
 pub fn Game.undo(edit self) {
+  spec undos = old @history.undos
+  spec redos = old @history.redos
+  claim if undos.last() is some(step) {
+    @is_stopped_at(step)
+      and @history.undos == undos[..undos.size - 1]
+      and @history.redos == redos + [old @snapshot(@second())]
+  } else {
+    identical(self, old self)
+  }
+
   if @history.undo(@snapshot(@second())) is some(step) { @restore(step) }
 }
 
 pub fn Game.redo(edit self) {
+  spec undos = old @history.undos
+  spec redos = old @history.redos
+  claim if redos.last() is some(step) {
+    @is_stopped_at(step)
+      and @history.redos == redos[..redos.size - 1]
+      and @history.undos == undos + [old @snapshot(@second())]
+  } else {
+    identical(self, old self)
+  }
+
   if @history.redo(@snapshot(@second())) is some(step) { @restore(step) }
+}
+
+spec fn Game.is_stopped_at(self, step: Snapshot) -> Bool {
+  @tapes == step.tapes and @you == step.you and @clock == F64(step.second) and @phase is :paused
+}
+
+// A slip of the finger on Undo costs nothing.
+pub proof fn redo_puts_back(game: Game) {
+  require game.can_undo()
+  claim if undone(game) returns back and redone(back) returns after {
+    after.tapes == game.tapes
+      and after.you == game.you
+      and after.clock == F64(game.second())
+      and after.phase is :paused
+  }
+}
+
+// A claim can't call a method that edits, so it names Undo and Redo by these.
+fn undone(take game: Game) -> Game {
+  game.undo()
+  game
+}
+
+fn redone(take game: Game) -> Game {
+  game.redo()
+  game
 }
 
 // Moves the clock by this much of the player's own time.

@@ -49,7 +49,7 @@ pub fn Progress.note(edit self, game: Game) {
 
 // A record that doesn't fit its day, as after an edit by hand, gives way to a fresh start.
 pub fn Progress.game(self, day: Day) -> Game {
-  claim result.day == day
+  claim result.day == day and not result.can_undo() and not result.can_redo()
   claim if @record_of(day) is some(record) and record.fits() { result.tapes == record.tapes }
 
   if @record_of(day) is some(record) and record.fits() {

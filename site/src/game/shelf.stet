@@ -28,6 +28,18 @@ pub fn Shelf.new(progress: Progress, stored: fn(Day) -> Text?) -> Shelf {
 
 // `stored` is the text of the steps that are saved for the game's day.
 pub fn Shelf.put(edit self, game: Game, stored: Text?) {
+  claim if game.can_undo() or game.can_redo() {
+    @entries.get(game.day) is some(entry)
+      and entry.tapes == game.tapes
+      and entry.history == game.history
+  } else {
+    not @entries.has(game.day)
+  }
+
+  claim every day: Day {
+    day == game.day or @entries.get(day) == (old @entries).get(day)
+  }
+
   if not game.can_undo() and not game.can_redo() {
     _ = @entries.swap_remove(game.day)
     return
@@ -48,6 +60,17 @@ pub fn Shelf.put(edit self, game: Game, stored: Text?) {
 }
 
 pub fn Shelf.open(self, progress: Progress, day: Day) -> Game {
+  // A day comes back with its own recordings and steps, unless other recordings have been saved.
+  claim result.day == day
+  claim if @entries.get(day) is some(entry) and not progress.has_other_tapes(day, entry.tapes) {
+    result.tapes == entry.tapes and result.history == entry.history
+  } else {
+    result.tapes == progress.game(day).tapes and not result.can_undo() and not result.can_redo()
+  }
+
+  // So opening a day never puts older recordings in place of the saved ones.
+  claim not progress.has_other_tapes(day, result.tapes)
+
   saved = progress.game(day)
   entry = @entries.get(day) else return saved
   if progress.has_other_tapes(day, entry.tapes) { return saved }
@@ -56,6 +79,10 @@ pub fn Shelf.open(self, progress: Progress, day: Day) -> Game {
 
 // Forgets the steps of each day that another tab has recorded on, even if it later takes that back.
 pub fn Shelf.catch_up(edit self, progress: Progress) {
+  claim every day, entry in old @entries {
+    @entries.get(day) == if progress.has_other_tapes(day, entry.tapes) { none } else { some(entry) }
+  }
+
   @entries.retain((day, entry) => not progress.has_other_tapes(day, entry.tapes))
 }
 
