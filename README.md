@@ -10,22 +10,6 @@ self repeating everything you did. There are seven days to win, each with a par 
 
 It's written in Stet, whose pages are experimental. It has only been tried in Chromium.
 
-## Questions for the owner
-
-The spec doesn't settle these.
-
-- **Should a place-holder be flagged for papers that can't be stamped?** It is, as any other self
-  would be. So Friday's solution shows a flag at Exit, until Kofi's papers are taken back for their
-  Customs stamp. The alternative is a notice that doesn't stop a win.
-- **Should Undo last longer, and should there be a Redo?** Undo keeps 1,000 steps, and forgets them
-  at a reload, a change of day or another tab's change. What was erased is then gone for good, as is
-  any errand that's undone. The alternative is to save each day's history.
-- **Should saves be better guarded?** A browser that's killed may lose its last minute of saves. A
-  save that has been edited by hand can award stars, or lose a day's tapes with no message.
-- **May papers be passed to or from a self in the second when it sets off?** They may, so that a
-  handover at a window doesn't depend on which self has the lower number. Otherwise a self would
-  have to wait a second to be met.
-
 ## How to play
 
 - **Click a tourist** to collect their papers or hand them back, **a window** to queue for its
@@ -33,12 +17,28 @@ The spec doesn't settle these.
 - **Queue with empty hands** to hold a place. A later self can bring the papers before your turn.
 - The clock waits while you think. **End this minute** brings you back as a new self, up to eight.
 - **Drag along the timeline** to wait or to go back, and click a number there to take over that
-  self. The scissors beside a flag cut a recording short, and Undo takes back any change to one.
+  self. The scissors beside a flag cut a recording short.
+- **Undo** takes back any change to a recording, or the end of a minute, and **Redo** puts it back.
 - You win when every tourist has their stamped papers back by 1:00, with nothing flagged.
 
-The **?** button lists the keys, and **Show me** plays a solution. Your recordings and stars are
-kept in the browser. If two tabs have the same day open, each carries on from what the other
-records.
+The **?** button lists the keys, and **Show me** plays a solution. When a place-holder is flagged
+for papers that can't be stamped, the advice says to take them back, if that would clear the flag
+and raise no other.
+
+## Undo, and what's saved
+
+- Each day has its own Undo, of 1,000 steps, which outlasts a change of day.
+- Redo puts back the recordings, the self and the clock's second from just before the last Undo,
+  with the clock stopped. A new step clears that day's Redo, and letting the minute run out is one.
+  Moving the clock, taking over a self, a refused errand and changing day leave Redo alone.
+- Your recordings and stars are kept in the browser, and so are each day's nearest **20 steps each
+  way**. They're the steps that led to the saved recordings, whichever tab took them.
+- When another tab changes a day's recordings, this tab carries on from them and forgets its own
+  steps for that day, even while it's showing a different one.
+- A day's saved steps are dropped if they're spoiled, which costs no recordings or stars. If there's
+  room for the recordings but not for the steps, there's no message, and the next save tries again.
+- A best result that's read from the browser is believed. A browser that's killed, or two tabs that
+  save at once, may lose work.
 
 ## The rules, and what's proved
 
@@ -55,24 +55,34 @@ a self neither goes early nor waits longer: if someone is still ahead of it, it'
 aside.
 
 **A recording changes only when you change it.** It's proved that, while a day is open, only an
-errand, a cut, Undo or starting over changes a tape. An errand changes only your own, and nothing on
-it before the second from which the errand counts. A cut changes one tape, and keeps it up to its
-last turn or pass before the cut. Which second an errand counts from, when orders are ignored, and
-what Undo brings back are only tested. So is that an errand records anything at all, and opening the
-day again when another tab has changed it.
+errand, a cut, Undo, Redo or starting over changes a tape. That goes for the page's own functions
+that move or run the clock, end the minute, take over a self and leave the finale. That its buttons
+and keys call those, and that a change of day or a reload leaves the tapes alone, is only tested. An
+errand changes only your own, and nothing on it before the second from which the errand counts. A
+cut changes one tape, and keeps it up to its last turn or pass before the cut. Which second an
+errand counts from, when orders are ignored, and that an errand records anything at all are only
+tested.
+
+**Undo and Redo bring back what you had.** It's proved that any other change to a game's tapes
+leaves a step back to them, and nothing to redo. Undo and Redo each restore just the nearest step,
+and Redo straight after Undo leaves the tapes, the self and the second as they were. Adding a step
+drops none until there are 1,000. A day that a tab has put aside reopens with its own tapes and
+steps, unless other tapes have been saved for it. Then it opens with those, and no steps. That the
+page puts each day aside and hears of other tabs' changes, which self and second a new step holds,
+and the saving and loading of steps are only tested.
 
 **An action that has become impossible is flagged with its cause.** It's proved that an action is
 flagged exactly when it's impossible, which `is_possible` in rules/obstacles.stet spells out. A
 flag's cause is true at that moment and bears on that action, and a self that it says is ahead is so
 even after a tie. The list of flags leaves none out and makes none up. That it gives each once, in
 order of time, is only tested, and so are its words. It's proved that papers at a counter are always
-ready for its stamp, so a place-holder is flagged too if it's handed some that aren't. One whose
-hands are still empty takes its turn unflagged.
+ready for its stamp, so a place-holder is flagged too if it's handed some that aren't, and that
+stops a win. One whose hands are still empty takes its turn unflagged.
 
 **Each window serves strictly in arrival order.** It's proved that whoever is at a counter joined
 before everyone else in that line, with a tie going to the lower number, and that a line is listed
 in that order. Nobody steps up to a clerk who is busy or hasn't opened, joins a line after it has
-shut, or holds a place from elsewhere. Looking up a window's hours is only tested.
+shut, or holds a place from elsewhere. Each day's hours, and looking them up, are only tested.
 
 **A window stamps only papers that have the required earlier stamps.** It's proved that every stamp
 comes after all that it depends on. Papers gain a window's stamp exactly when their holder's turn
@@ -88,9 +98,8 @@ being where it started.
 always that of its present tapes on its day. The tapes count as a win exactly when every tourist
 holds fully stamped papers at 1:00 and no action was flagged. The finale is reached only with such
 tapes, and with the clock stopped, ending the minute with them does reach it. Saving a game changes
-only its own day's best result, only if it's a win, and never for the worse. Counting the selves
-used, and turning that into stars, are only tested. A best result that's read from the browser is
-believed.
+only its own day's best result, only if it's a win, and never for the worse, so Undo and Redo can't
+cost a star. Counting the selves used, and turning that into stars, are only tested.
 
 The proofs are about calls that return. That none panics is only tested, and an index that isn't
 proved to be in range is checked at run time. So is whether saved tapes fit their day: if they
@@ -99,20 +108,21 @@ tested.
 
 The rest is only tested: which control does what, turning a click into actions, the clock's speed,
 which self you come back as, the browser's storage, the advice, and what's drawn. Generated clicks
-compare Undo with a plain stack, and two tabs' saves with a count of turns. A page test wins each
-day at par by clicking. Par is the best solution that was found, and isn't known to be the least.
-Tests check when each sound is due, but not how it sounds.
+compare Undo and Redo with plain stacks, and two tabs' saves with a count of turns and a row of
+versions. A page test wins each day at par by clicking. Par is the best solution that was found, and
+isn't known to be the least. Tests check when each sound is due, but not how it sounds.
 
 ## The code
 
 It's all in site/src.
 
 - rules/ has the station and its claims, the replay of the tapes, and the planning of an errand.
-- game/ has the days and their solutions, the state of play, what's saved, and the wording. Like
-  rules/, it has no vars or views.
+- game/ has the days and their solutions, the state of play, Undo's steps, what's saved, and the
+  wording. Like rules/, it has no vars or views.
 - scene/ draws the hall in SVG, and makes its sounds.
 - panels/ has the rest of the page, and session.stet has the state that they share.
 
-The page uses Stet's look, icons, tabs, dialog, toasts, tooltips, shortcuts and extra/undo. It leaves
-out extra/data_table, since the tour group is a short list and the timeline is a chart, and
-extra/zoomable, since on a phone the buttons under the hall are quicker to use than zooming in.
+The page uses Stet's look, icons, tabs, dialog, toasts, tooltips and shortcuts. It leaves out
+extra/undo, since a save has to list the nearest steps and that package doesn't give them out. It
+also leaves out extra/data_table, since the tour group is a short list and the timeline is a chart,
+and extra/zoomable, since on a phone the buttons under the hall are quicker to use than zooming in.
