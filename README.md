@@ -2,7 +2,8 @@
 
 A puzzle game in a web page. A border station has six windows, a tour group that needs its papers
 stamped, and one minute until the train leaves. Then the minute begins again, with your previous
-self repeating everything you did. There are seven days to win, each with a par to meet.
+self repeating everything you did. There are seven days to win, each with a par to meet, and then
+you can make your own and send them to friends.
 
     stet run --watch    # serves it on port 8080, and needs Node 22.15 or later
     stet test           # a few of the tests need Chromium
@@ -24,6 +25,34 @@ It's written in Stet, whose pages are experimental. It has only been tried in Ch
 The **?** button lists the keys, and **Show me** plays a solution. When a place-holder is flagged
 for papers that can't be stamped, the advice says to take them back, if that would clear the flag
 and raise no other.
+
+## My days
+
+The **My days** tab lists up to 20 days that you've made or been sent. **New day** starts from Ada
+alone, and **Remix** from any day's title, tourists and windows. They play like the week's, each
+with its own recordings, Undo and Redo. Another tab's edits and deletions show here too.
+
+- A title has 1 to 30 characters. There are 1 to 8 tourists, each with a name of 1 to 10 characters,
+  an initial that no other has in either case, an arrival from 0:00 to 0:59, and at least one stamp,
+  along with all that it depends on. A window takes 1 to 20 s, opens from 0:00 to 0:59, and has a
+  last second to join from 0:00 to 1:00. A time can be typed as `0:15` or `15`.
+- A character is what a reader sees as one, such as É, 李 or a flag. Spaces round a title or a name
+  are dropped. One character can take any number of bytes, so to be sure that its link fits, a day's
+  title and names may take 880 bytes in all. That's 8 for each character that they can have.
+- **Par** is the fewest selves in any win of that day, yours or a link's, and **Show me** plays that
+  win, the first seen on a tie. Stars come from your own best win, against the present par.
+- Changing the title or a name loses nothing. Changing arrivals, stamps or windows keeps your
+  recordings and steps, and drops every win but that of your present recordings, if they still win.
+- Adding or removing a tourist clears the day's recordings, steps and wins. Save asks first, even if
+  you've only swapped one tourist for another.
+- Leaving the editor by a tab or a link is the same as Cancel. If two tabs edit one day, the later
+  Save stands.
+- **Copy link** gives a link with the day and its par's win, in at most 2,000 characters after the
+  page's address. Opening it adds the day, or else opens your oldest with that title, tourists and
+  windows. It's then taken out of the address, so a reload doesn't open it again.
+- A link that can't be read, breaks the limits or doesn't win changes nothing. Its recordings can
+  hold only the kinds of action that clicks record, so nobody walks back to the door, or passes
+  papers between two others.
 
 ## Undo, and what's saved
 
