@@ -18,9 +18,9 @@ fn open_crowded_line() -> BrowserTab {
 test "a line is drawn in order of arrival, and papers in their holder's hand" {
   tab = open_crowded_line()
   tab.type("Time", "20")
-  expect transform_of(tab, css(".member[data-number='2']")) == "translate(900 330)"
-  expect transform_of(tab, css(".member[data-number='1']")) == "translate(876 392.5)"
-  expect transform_of(tab, css(".papers", text: "G")) == "translate(926 300)"
+  expect transform_of(tab, css(".member[data-number='2']")) == "translate(900 346)"
+  expect transform_of(tab, css(".member[data-number='1']")) == "translate(876 408.5)"
+  expect transform_of(tab, css(".papers", text: "G")) == "translate(926 316)"
   expect transform_of(tab, css(".dial .hand")) == "rotate(120)"
 }
 
@@ -85,4 +85,15 @@ test "on Friday, the advice says to take Kofi's papers back for as long as that 
   tab.type("Time", "22")
   click_through(tab, ["Pass papers with No. 1"])
   expect tab.count(css(".flags")) == 0
+}
+
+test "the YOU tag leaves a shut line's notice in sight" {
+  set_time_limit(120s)
+  tab = open_game()
+  open_day(tab, :friday)
+  click_through(tab, ["Queue at Visa", "Queue at Exit", "End this minute", "Go to Kofi"])
+  click_through(tab, ["Queue at Photo", "Queue at Passport", "Pass papers with No. 1"])
+  expect text_of(tab, ".time") == "0:22"
+  notice = tab.bounding_box(css(".notice.shut"))
+  expect not tab.bounding_box(css(".you-marker")).overlaps(notice)
 }

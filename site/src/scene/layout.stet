@@ -6,7 +6,9 @@ import ../rules/replay { Replay }
 pub const hall_height = 670
 pub const platform_y = 522.0
 const counter_y = 256.0
-const line_y = 330.0
+
+// It's far enough from the wall that the tag over a self's head is below the windows' notices.
+const line_y = 346.0
 const line_length = 125.0
 
 // How long a tourist takes to walk in along the aisle.
@@ -41,7 +43,7 @@ pub fn standing_point(level: Level, place: Place, who: Int) -> Point {
   middle = place_point(level, place)
   match place {
     :door => middle.moved(side * 23.0, row * -66.0)
-    :window(_) => middle.moved(side * 62.0, row * 36.0 - 6.0)
+    :window(_) => middle.moved(side * 62.0, row * 32.0)
     :tourist(_) => middle.moved(side * 41.0, -52.0 - row * 14.0)
   }
 }
