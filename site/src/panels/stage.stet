@@ -5,7 +5,7 @@ import ../game/words
 import ../rules/errands { Errand }
 import ../rules/level { hall_width }
 import ../rules/papers { Stamp }
-import ../scene/layout { Point, hall_height }
+import ../scene/layout { Point, Team, hall_height }
 import ../scene/scene { Scene }
 import ../scene/soundtrack { Soundtrack }
 import ../session
@@ -40,6 +40,8 @@ pub view Stage(play: Game) {
 }
 
 view Targets(play: Game) {
+  live team = Team(play.level, play.replay, play.clock, play.cast())
+
   for window in Stamp.all {
     top = Point { x: F64(play.level.across(:window(window))), y: 5.0 }
     <Target
@@ -54,9 +56,9 @@ view Targets(play: Game) {
     top = layout.place_point(play.level, :tourist(i)).moved(0.0, -86.0)
     <Target label="Go to {tourist.name}" errand={:visit(i)} top={top} width={118.0} height={140.0}/>
   }
-  for who in layout.back_to_front(play.level, play.replay, play.clock, play.cast()) {
+  for who in @team.back_to_front(play.cast()) {
     if who == play.you { continue }
-    top = layout.person_point(play.level, play.replay, play.clock, who).moved(0.0, -82.0)
+    top = @team.point(who).moved(0.0, -82.0)
     <Target
       label="Pass papers with {words.number(who)}"
       errand={:meet(who)}
@@ -98,7 +100,7 @@ view Target(label: Str, errand: Errand, top: Point, width: F64, height: F64) {
 view Route(play: Game) {
   forecast = session.forecast else return
   outing = forecast.outing else return
-  from = layout.person_point(play.level, play.replay, F64(outing.starts), play.you)
+  from = Team(play.level, play.replay, F64(outing.starts), play.cast()).point(play.you)
   to = layout.standing_point(play.level, outing.place, play.you)
 
   <g class="route" class.trouble={forecast.is_trouble}>

@@ -19,7 +19,7 @@ test "a line is drawn in order of arrival, and papers in their holder's hand" {
   tab = open_crowded_line()
   tab.type("Time", "20")
   expect transform_of(tab, css(".member[data-number='2']")) == "translate(900 346)"
-  expect transform_of(tab, css(".member[data-number='1']")) == "translate(876 408.5)"
+  expect transform_of(tab, css(".member[data-number='1']")) == "translate(870 408.5)"
   expect transform_of(tab, css(".papers", text: "G")) == "translate(926 316)"
   expect transform_of(tab, css(".dial .hand")) == "rotate(120)"
 }

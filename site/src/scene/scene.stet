@@ -6,11 +6,12 @@ import ./booth { Booth }
 import ./effects { FreshStamps, Pennant }
 import ./platform { Crowd, Platform, Train }
 import ./figures { Booklet, Guide }
-import ./layout { hall_height, second_of }
+import ./layout { Team, hall_height, second_of }
 
 // `you` is the self that's being played, and the rest are drawn as echoes. With none, all are you.
 pub view Scene(level: Level, replay: Replay, clock: F64, cast: [Int], you: Int?) {
   live station = replay.frames[second_of(clock)]
+  live team = Team(level, replay, clock, cast)
 
   <svg
     class="scene"
@@ -23,13 +24,13 @@ pub view Scene(level: Level, replay: Replay, clock: F64, cast: [Int], you: Int?)
       <Booth level={level} replay={replay} clock={clock} window={window}/>
     }
     <Platform level={level} replay={replay} clock={clock}/>
-    for who in layout.back_to_front(level, replay, clock, cast) {
-      <TeamMember level={level} replay={replay} clock={clock} who={who} you={you}/>
+    for who in @team.back_to_front(cast) {
+      <TeamMember team={@team} replay={replay} clock={clock} who={who} you={you}/>
     }
     <Crowd level={level} replay={replay} clock={clock}/>
     for i, tourist in level.tourists key i {
       if @station.is_aboard(level, i) { continue }
-      at = layout.papers_point(level, replay, clock, i)
+      at = @team.papers_point(level, replay, i)
       <g class="papers" transform="translate({at.x} {at.y})">
         <Booklet tourist={tourist} stamps={@station.papers[i].stamps}/>
       </g>
@@ -54,15 +55,14 @@ view Hall() {
   }
 }
 
-view TeamMember(level: Level, replay: Replay, clock: F64, who: Int, you: Int?) {
-  live at = layout.person_point(level, replay, clock, who)
-  live is_moving = layout.person_point(level, replay, clock.floor(), who) != @at
+view TeamMember(team: Team, replay: Replay, clock: F64, who: Int, you: Int?) {
+  live at = team.point(who)
   live first_flag = replay.flags().first_where(flag => flag.who == who)
 
   <g class="member" data-number={who + 1} transform="translate({@at.x} {@at.y})">
     <Guide
       who={who}
-      stride={if @is_moving { layout.stride(clock) } else { 0.0 }}
+      stride={if team.is_moving(who) { layout.stride(clock) } else { 0.0 }}
       is_echo={you is some(player) and player != who}
     />
     if @first_flag is some(flag) and flag.second <= second_of(clock) { <Pennant/> }
