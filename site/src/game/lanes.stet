@@ -10,10 +10,12 @@ pub type Doing =
   | queuing(Stamp)
   | served(Stamp, papers: Int?)
   | passing(Action)
+  | handover(Action)
   | flagged(Action)
 
-pub data Stretch { key from: Int, to: Int, doing: Doing }
+pub data Stretch { from: Int, to: Int, doing: Doing }
 
+// A handover that another self makes with this one lies over whatever this one was doing.
 pub fn lane(replay: Replay, who: Int) -> List<Stretch> {
   var stretches = List<Stretch>()
   for second in 0..minute {
@@ -22,6 +24,21 @@ pub fn lane(replay: Replay, who: Int) -> List<Stretch> {
       stretches[stretches.size - 1].to += 1
     } else {
       stretches.push(Stretch { from: second, to: second + 1, doing })
+    }
+  }
+
+  (stretches + handovers_with(replay, who)).sorted_by(stretch => stretch.from)
+}
+
+fn handovers_with(replay: Replay, who: Int) -> List<Stretch> {
+  var stretches = List<Stretch>()
+  for second in 0..minute {
+    for other, person in replay.frames[second + 1].team {
+      :pass(_, :me(giver), :me(taker)) = person.latest.action else continue
+      if other != who and person.latest.flag is none and (giver == who or taker == who) {
+        doing = Doing.handover(person.latest.action)
+        stretches.push(Stretch { from: second, to: second + 1, doing })
+      }
     }
   }
 
@@ -37,6 +54,7 @@ fn doing_in(replay: Replay, who: Int, second: Int) -> Doing? {
     (:join(window), _) | (:wait, :queuing(window, _)) => :queuing(window)
     (:step_up(window, _), _) | (:wait, :served(window, _, _)) =>
       :served(window, end.carried_by(who))
+    (:pass(_, :me(_), :me(_)), _) => :handover(attempt.action)
     (:pass(_, _, _), _) => :passing(attempt.action)
     (:wait, :standing) => none
   }
@@ -48,7 +66,7 @@ pub fn Stretch.describe(self, level: Level) -> Text {
     :queuing(window) => "wait in the {window.title} line"
     :served(window, none) => "take a turn at {window.title}, with no papers"
     :served(window, some(tourist)) => "show {words.papers(level, tourist)} at {window.title}"
-    :passing(action) => words.deed(level, action)
+    :passing(action) | :handover(action) => words.deed(level, action)
     :flagged(action) => "can't {words.deed(level, action)}"
   }
 

@@ -23,6 +23,7 @@
 
 .lane {
   position: relative;
+  isolation: isolate;
   background: linear-gradient(90deg, var(--rule) 1px, transparent 0) 0 0 / calc(100% / 6) 100%, var(--night);
 }
 
@@ -48,7 +49,8 @@
 .queuing { background: repeating-linear-gradient(120deg, var(--stamp) 0 4px, transparent 0 7px); }
 .served { background: var(--stamp); color: white; }
 .passing { background: var(--paper); color: var(--ink); }
-.flagged { background: var(--alarm); color: white; box-shadow: 0 0 8px var(--alarm); }
+.stretch .handover { height: 80%; border-radius: 50%; background: var(--echo); color: var(--ink); box-shadow: 0 0 0 2px var(--night); }
+.flagged { z-index: 1; background: var(--alarm); color: white; box-shadow: 0 0 8px var(--alarm); }
 .proposal { border: 1.5px dashed var(--coat); border-radius: 4px; background: #f9c22e22; }
 
 /* The slider is invisible and covers the track, so that the lanes themselves can be dragged across. */
@@ -62,6 +64,6 @@ input:focus-visible + .playhead { background: var(--coat); box-shadow: 0 0 0 2px
 
 /* On a phone, a second is too narrow for a letter, and a turn for both a letter and an emblem. */
 @media (max-width: 44rem) {
-  .stretch .passing, .stretch .flagged { font-size: 0; }
+  .stretch .passing, .stretch .handover, .stretch .flagged { font-size: 0; }
   .served :global(svg) { display: none; }
 }

@@ -69,7 +69,7 @@ view Ruler() {
 }
 
 view Lane(level: Level, replay: Replay, who: Int) {
-  for stretch in lanes.lane(replay, who) {
+  for i, stretch in lanes.lane(replay, who) key i {
     <div
       class="stretch"
       role="img"
@@ -85,6 +85,9 @@ view Lane(level: Level, replay: Replay, who: Int) {
           if papers is some(tourist) { {words.initial(level.tourists[tourist])} }
         </span>
         :passing(action) => <span class="passing">
+          if action is :pass(tourist, _, _) { {words.initial(level.tourists[tourist])} }
+        </span>
+        :handover(action) => <span class="handover">
           if action is :pass(tourist, _, _) { {words.initial(level.tourists[tourist])} }
         </span>
         :flagged(_) => <span class="flagged">"!"</span>

@@ -84,3 +84,15 @@ test "a place-holder who is handed papers that can't be stamped is flagged, with
   expect text_of(tab, ".flags li")
     == "0:34 No. 1 can't get the papers in its hand stamped at Visa: they need the Passport stamp first."
 }
+
+test "a handover shows in both lanes, unlike collecting, unless it's flagged" {
+  tab = open_game()
+  open_day(tab, :wednesday)
+  click_through(tab, ["Queue at Visa", "End this minute", "Go to Greta", "Pass papers with No. 1"])
+  handover = "0:07–0:08: pass Greta's papers from No. 2 to No. 1"
+  expect lane_of(tab, 1)[1..3] == ["0:06–0:34: wait in the Visa line", handover]
+  expect lane_of(tab, 2).last() == handover
+  expect text_of(tab, ".handover") == "G | G" and text_of(tab, ".passing") == "G"
+  click_through(tab, ["Play as No. 1", "Erase No. 1"])
+  expect lane_of(tab, 1) == [] and tab.count(css(".handover")) == 0
+}
