@@ -80,7 +80,7 @@ fn is_at_counter(replay: Replay, second: Int, who: Int) -> Bool {
 // hand, or with its hat and the tag or the flag over that.
 fn are_too_close(a: Point, b: Point) -> Bool {
   (across, deep) = ((a.x - b.x).abs(), (a.y - b.y).abs())
-  (across < 48.0 and deep < 28.0) or (across < 30.0 and deep < 90.0)
+  (across < 60.0 and deep < 56.0) or (across < 30.0 and deep < 90.0)
 }
 
 // The nearest point to the left or the right that's in the hall, and clear of all those taken.
