@@ -38,7 +38,7 @@ with its own recordings, Undo and Redo. Another tab's edits and deletions show h
   last second to join from 0:00 to 1:00. A time can be typed as `0:15` or `15`.
 - A character is what a reader sees as one, such as É, 李 or a flag. Spaces round a title or a name
   are dropped. One character can take any number of bytes, so to be sure that its link fits, a day's
-  title and names may take 880 bytes in all. That's 8 for each character that they can have.
+  title and names may take 800 bytes in all. That's over 7 for each character that they can have.
 - **Par** is the fewest selves in any win of that day, yours or a link's, and **Show me** plays that
   win, the first seen on a tie. Stars come from your own best win, against the present par.
 - Changing the title or a name loses nothing. Changing arrivals, stamps or windows keeps your

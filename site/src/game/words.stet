@@ -5,12 +5,13 @@ import ../rules/papers { Holder, Stamp }
 import ../rules/person { Cause }
 import ../rules/replay { Flag }
 import ../rules/tape { Action }
+import ./design
 
 pub fn time(second: Int) -> Text { "{second / 60}:{(second % 60).zero_pad(2)}" }
 
 pub fn number(who: Int) -> Text { "No. {who + 1}" }
 
-pub fn initial(tourist: Tourist) -> Text { tourist.name.first_bytes(1) }
+pub fn initial(tourist: Tourist) -> Text { design.initial(tourist.name) }
 
 pub fn selves(count: Int) -> Text { count.with_noun("self", "selves") }
 
