@@ -70,7 +70,9 @@ pub fn Game.is_solved(self) -> Bool {
   @replay.is_success(@level)
 }
 
-pub fn Game.selves_used(self) -> Int { @tapes.count(tape => not tape.is_blank()) }
+pub fn Game.selves_used(self) -> Int { selves_in(@tapes) }
+
+pub fn selves_in(tapes: [Tape]) -> Int { tapes.count(tape => not tape.is_blank()) }
 
 // The selves who are in the hall.
 pub fn Game.cast(self) -> List<Int> {

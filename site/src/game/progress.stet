@@ -1,6 +1,6 @@
 // What's kept in the browser: each day's tapes, and the fewest selves that have won it.
 import json { Json }
-import ../rules/level { minute }
+import ../rules/level { Level, minute }
 import ../rules/papers { Holder }
 import ../rules/tape { Action, Tape }
 import ./days { Day }
@@ -69,10 +69,10 @@ pub fn Progress.has_other_tapes(self, day: Day, tapes: [Tape]) -> Bool {
   @record_of(day) is some(record) and record.fits() and record.tapes != tapes
 }
 
-fn Record.fits(self) -> Bool { fits_day(@day, @tapes, @you) }
+fn Record.fits(self) -> Bool { fits_day(@day.level(), @tapes, @you) }
 
-pub fn fits_day(day: Day, tapes: [Tape], you: Int) -> Bool {
-  tourists = day.level().tourists.size
+pub fn fits_day(level: Level, tapes: [Tape], you: Int) -> Bool {
+  tourists = level.tourists.size
   tapes.size == max_selves
     and 0 <= you < max_selves
     and tapes.all(

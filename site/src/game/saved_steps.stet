@@ -64,7 +64,7 @@ fn unpack(steps: [Step], day: Day, present: [Tape]) -> List<Snapshot>? {
       if changed is some(tape) { tapes[who] = tape }
     }
 
-    if not (progress.fits_day(day, tapes, step.you) and 0 <= step.second <= minute) { return none }
+    if not (progress.fits_day(day.level(), tapes, step.you) and 0 <= step.second <= minute) { return none }
     snapshots.push(Snapshot { tapes, you: step.you, second: step.second })
   }
 
