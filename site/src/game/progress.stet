@@ -93,4 +93,4 @@ fn exists(holder: Holder) -> Bool {
 }
 
 // Three for par or better, two for one self more, and one for any other win.
-pub fn stars(day: Day, selves: Int) -> Int { (3 + day.par - selves).clamp(1, 3) }
+pub fn stars(par: Int, selves: Int) -> Int { (3 + par - selves).clamp(1, 3) }

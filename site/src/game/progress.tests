@@ -16,7 +16,7 @@ test "the best result outlasts a worse win, and starting over" {
 }
 
 test "stars go by par" {
-  expect [3, 4, 5, 6, 8].map(selves => stars(:saturday, selves)) == [3, 3, 2, 1, 1]
+  expect [3, 4, 5, 6, 8].map(selves => stars(Day.saturday.par, selves)) == [3, 3, 2, 1, 1]
 }
 
 test "whatever was saved, the day opens" (first: Tape, second: Tape, you: Int) {

@@ -30,7 +30,7 @@ pub view Finale(play: Game) {
 
   <section class="poster panel">
     <div class="ticket">
-      <p class="seal">"Cleared" <Stars count={stars(play.day, play.selves_used())}/></p>
+      <p class="seal">"Cleared" <Stars count={stars(play.day.par, play.selves_used())}/></p>
       <div class="story">
         <h2>"All aboard, and every customer was you."</h2>
         <p class="verdict">{verdict(play.day, play.selves_used())}</p>

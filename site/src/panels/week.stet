@@ -18,7 +18,7 @@ pub view Week() {
   >
     view label(day) {
       <span class="day">{day.title.first_bytes(3)}</span>
-      <Stars count={session.best(day).map(selves => stars(day, selves)) else 0}/>
+      <Stars count={session.best(day).map(selves => stars(day.par, selves)) else 0}/>
     }
   </tabs.Tabs>
 }

@@ -1,0 +1,80 @@
+import ./challenge { recorded, see_ada_off }
+
+const small = Design.starter()
+const alone = recorded(small.level, [see_ada_off])
+const by_way_of_health = recorded(small.level, [[:queue(:health)] + see_ada_off])
+const with_a_spare = recorded(small.level, [[:queue(:health)], see_ada_off])
+
+// The small day has the id 1.
+fn after_playing(versions: [List<Tape>]) -> MyDays {
+  var mine = MyDays()
+  _ = mine.add(small) catch _ { panic("there's room") }
+  for tapes in versions { mine.note(1, 0, tapes, 0) }
+  mine
+}
+
+fn with_photo_taking(takes: Int) -> Design {
+  var design = small
+  design.level.windows[0].takes = takes
+  design
+}
+
+test "par is the fewest selves, its win is the first seen, and both outlast starting over" {
+  expect after_playing([blank_tapes()]).days[1].par() is none
+  day = after_playing([with_a_spare, by_way_of_health, alone, with_a_spare, blank_tapes()]).days[1]
+  expect day.win == by_way_of_health and day.par() == 1 and day.stars() == 3
+}
+
+test "a new title or name loses nothing" {
+  var mine = after_playing([alone, blank_tapes()]), design = small
+  design.title = "Hers"
+  design.level.tourists[0].name = "Zoë"
+  was = copy mine.days[1]
+  mine.revise(1, design, false)
+  expect mine.days[1] == MyDay { ..was, design }
+}
+
+test "any other change drops earlier wins, even those that would still win" {
+  var mine = after_playing([alone, with_a_spare]), design = small
+  match each(0..4) {
+    0 => design.level.tourists[0].arrives = 1
+    1 => design.level.windows[5].takes = 5
+    2 => design.level.windows[5].opens = 5
+    else => design.level.windows[5].last_entry = 5
+  }
+
+  mine.revise(1, design, false)
+  expect mine.days[1].win == with_a_spare and mine.days[1].best == 2
+  design.level.tourists[0].wants = [:photo, :health]
+  mine.revise(1, design, false)
+  expect mine.days[1].win is none and mine.days[1].tapes == with_a_spare
+}
+
+test "tapes are judged by the day as it's saved, and dropped if its tourists have changed" {
+  var mine = after_playing([])
+  mine.revise(1, with_photo_taking(6), false)
+  mine.note(1, 0, alone, 0)
+  expect mine.days[1].tapes == alone and mine.days[1].par() is none
+  mine.revise(1, small, true)
+  mine.note(1, 0, alone, 0)
+  expect mine.days[1].tapes == blank_tapes() and mine.days[1].par() is none
+}
+
+test "there's room for 20, and a deleted day's id doesn't come back" {
+  var mine = MyDays()
+  for _ in 0..20 { _ = mine.add(small) }
+  expect mine.add(small) fails Full {}
+  for id in [2, 20] { mine.delete(id) }
+  mine.note(20, 0, alone, 0)
+  expect mine.add(small) == 21 and mine.days.size == 19 and mine.days.keys()[..3] == [1, 3, 4]
+}
+
+test "a save reads back, and one that's spoiled costs only that day, or its wins" {
+  var mine = after_playing([alone, blank_tapes()])
+  _ = mine.add(Design.remix(:monday))
+  text = json.encode(mine)
+  expect json.decode<MyDays>(text) == mine
+  slower = json.decode<MyDays>(text.replace(`"photo","takes":4`, `"photo","takes":6`))
+  expect slower.days[1].par() is none and slower.days[1].stars() == 0 and slower.days.size == 2
+  expect json.decode<MyDays>(text.replace("My day", "")).days.keys() == [2]
+}
