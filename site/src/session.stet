@@ -1,19 +1,22 @@
 // The game that's being played in this tab, and all that changes it.
 import storage
 import widgets/toasts
-import ./game/days { Day }
+import ./game/days { Day, DayKey }
 import ./game/progress { Progress }
 import ./game/advice
 import ./game/game { Game }
+import ./game/saves { Saves }
 import ./game/shelf { Shelf }
 import ./game/words
 import ./rules/errands { Errand }
 
 live progress = storage.slot("progress", Progress {}, on.outside_change: catch_up())
 
-var shelf = Shelf(@progress.value, day => Storage.get(:local, steps_key(day)))
+live saves = Saves { week: @progress.value }
 
-pub var play: Game = @shelf.open(@progress.value, @progress.value.today)
+var shelf = Shelf(@saves, day => Storage.get(:local, steps_key(day)))
+
+pub var play: Game = @shelf.open(@saves, :week(@progress.value.today))
 
 pub var has_begun: Bool = @progress.value.has_begun()
 
@@ -91,9 +94,9 @@ pub fn begin() { @has_begun = true }
 
 pub fn open_day(day: Day) {
   begin()
-  if day == @play.day { return }
+  if @play.day == :week(day) { return }
   @aim = none
-  @play = @shelf.open(@progress.value, day)
+  @play = @shelf.open(@saves, :week(day))
 }
 
 // Carries on from what another tab has recorded. That starts the day's Undo afresh, so that it
@@ -101,13 +104,18 @@ pub fn open_day(day: Day) {
 fn catch_up() {
   claim @play.tapes == old @play.tapes or not (@play.can_undo() or @play.can_redo())
 
-  @shelf.catch_up(@progress.value)
-  if @progress.value.has_other_tapes(@play.day, @play.tapes) {
-    @play = @progress.value.game(@play.day)
+  @shelf.catch_up(@saves)
+  if @saves.has_other_tapes(@play.day, @play.tapes) {
+    @play = @saves.game(@play.day)
   }
 }
 
-fn steps_key(day: Day) -> Text { "steps/{day.name}" }
+fn steps_key(day: DayKey) -> Text {
+  match day {
+    :week(weekday) => "steps/{weekday.name}"
+    :mine(id, group) => "steps/mine/{id}/{group}"
+  }
+}
 
 task save {
   restart on @play.day, @play.tapes, @play.you, @play.history

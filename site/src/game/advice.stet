@@ -128,7 +128,7 @@ fn with_free_hands(game: Game) -> Text {
     } else {
       "{trouble}, and you can't catch it in time."
     }
-  } else if game.day is :monday
+  } else if game.day is :week(:monday)
       and game.selves_used() == 1
       and game.replay.frames[minute].count_aboard(game.level) == 1 {
     "One is aboard, and there's no time for the other. End this minute, and come back as a new self."

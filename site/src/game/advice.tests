@@ -148,7 +148,7 @@ test "taking the papers is advised for just the selves and seconds from which it
   var advised = 0
   for you in 0..3 {
     for second in 0..=minute {
-      var game = Game(flagged.day, flagged.tapes, you)
+      var game = Game.on(flagged.day, flagged.level, flagged.tapes, you)
       game.seek(second)
       is_advised = prompt(game).ends_with("Click that self to take the papers.")
       game.send(:meet(0)) catch _ {}

@@ -13,6 +13,10 @@ pub table Day | title: Str  | motto: Str                | par: Int {
   sunday      | "Sunday"    | "The whole coach"         | 6
 }
 
+// Any day that can be played. To its recordings and steps, one of your own is a different day once
+// it has a different group of tourists.
+pub type DayKey = week(Day) | mine(id: Int, group: Int)
+
 pub fn Day.next(self) -> Day? { Day.all.get(Int(self) + 1) }
 
 pub table briefing(day: Day) -> Str {

@@ -3,7 +3,7 @@ import ../rules/errands { Errand }
 import ../rules/level { Level, minute }
 import ../rules/replay { Replay }
 import ../rules/tape { Tape }
-import ./days { Day }
+import ./days { Day, DayKey }
 import ./history { History, Snapshot }
 
 pub const max_selves = 8
@@ -16,7 +16,7 @@ pub type Phase = paused | running(until: Int) | waiting | departing | rewinding 
 // There's a tape for every self that could be, and a self whose tape is blank stays out of the
 // hall.
 pub type Game {
-  pub readonly day: Day,
+  pub readonly day: DayKey,
   pub readonly level: Level,
   pub readonly tapes: List<Tape>,
   pub readonly replay: Replay,
@@ -26,13 +26,13 @@ pub type Game {
   pub readonly history: History,
 }
   // The win, the flags and the stars are read from the replay, so it's never out of date.
-  claim @level == @day.level()
+  claim if @day is :week(weekday) { @level == weekday.level() }
   claim @replay == Replay(@level, @tapes)
   // The finale is only reached with tapes that win.
   claim if @phase is :won { @replay.is_success(@level) }
   // Nothing else changes a recording, whatever is added later.
   claim every pub method except [send, cut, start_over, undo, redo] { @tapes == old @tapes }
-  claim every pub method { @day == old @day }
+  claim every pub method { @day == old @day and @level == old @level }
   // Whatever changes one leaves a step back to how it was, and nothing to redo.
   claim every pub method except [undo, redo] {
     (@tapes == old @tapes and @history == old @history)
@@ -45,17 +45,23 @@ pub type Game {
 
 pub fn blank_tapes() -> List<Tape> { List.filled(max_selves, Tape {}) }
 
+// One of the week's days, with nothing to undo.
+pub fn Game.new(day: Day, take tapes: List<Tape>, you: Int) -> Game {
+  Game.on(:week(day), day.level(), tapes, you)
+}
+
 // Picks up where `you` left off.
-pub fn Game.new(
-  day: Day,
+pub fn Game.on(
+  day: DayKey,
+  take level: Level,
   take tapes: List<Tape>,
   you: Int,
   take history: History = History {},
 ) -> Game {
-  claim result.day == day and result.tapes == tapes and result.you == you
+  proved require if day is :week(weekday) { level == weekday.level() }
+  claim result.day == day and result.level == level and result.tapes == tapes and result.you == you
   claim result.history == history
 
-  level = day.level()
   replay = Replay(level, tapes)
   var game = Game { day, level, tapes, replay, you, history }
   game.stop_at(game.end_of_your_tape())
@@ -65,7 +71,7 @@ pub fn Game.new(
 pub fn Game.second(self) -> Int { @clock.floor().to_int_clamped(0, minute) }
 
 pub fn Game.is_solved(self) -> Bool {
-  claim result == Replay(@day.level(), @tapes).is_success(@day.level())
+  claim result == Replay(@level, @tapes).is_success(@level)
 
   @replay.is_success(@level)
 }

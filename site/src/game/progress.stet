@@ -1,4 +1,5 @@
-// What's kept in the browser: each day's tapes, and the fewest selves that have won it.
+// What's kept in the browser for the week: each day's tapes, and the fewest selves that have won
+// it.
 import json { Json }
 import ../rules/level { Level, minute }
 import ../rules/papers { Holder }
@@ -27,29 +28,34 @@ fn Progress.record_of(self, day: Day) -> Record? {
 
 pub fn Progress.note(edit self, game: Game) {
   // A best result only comes from a win on that day, and is never lost or made worse.
-  spec earlier = (old self).best(game.day)
-  claim if game.is_solved() {
-    @best(game.day) is some(fewest) and fewest == min(game.selves_used(), earlier else max_selves)
-  } else {
-    @best(game.day) == earlier
+  claim if game.day is :week(day) {
+    earlier = (old self).best(day)
+    if game.is_solved() {
+      @best(day) is some(fewest) and fewest == min(game.selves_used(), earlier else max_selves)
+    } else {
+      @best(day) == earlier
+    }
   }
 
   claim every day: Day {
-    day == game.day or @record_of(day) == (old self).record_of(day)
+    game.day == :week(day) or @record_of(day) == (old self).record_of(day)
   }
 
-  claim @record_of(game.day) is some(kept) and kept.tapes == game.tapes and kept.you == game.you
+  claim if game.day is :week(day) {
+    @record_of(day) is some(kept) and kept.tapes == game.tapes and kept.you == game.you
+  }
 
-  var best = @best(game.day)
+  :week(today) = game.day else return
+  var best = @best(today)
   if game.is_solved() { best = min(game.selves_used(), best else max_selves) }
-  @today = game.day
-  @records.retain(record => record.day != game.day)
-  @records.push(Record { day: game.day, tapes: game.tapes, you: game.you, best })
+  @today = today
+  @records.retain(record => record.day != today)
+  @records.push(Record { day: today, tapes: game.tapes, you: game.you, best })
 }
 
 // A record that doesn't fit its day, as after an edit by hand, gives way to a fresh start.
 pub fn Progress.game(self, day: Day) -> Game {
-  claim result.day == day and not result.can_undo() and not result.can_redo()
+  claim result.day == :week(day) and not result.can_undo() and not result.can_redo()
   claim if @record_of(day) is some(record) and record.fits() { result.tapes == record.tapes }
 
   if @record_of(day) is some(record) and record.fits() {
@@ -60,8 +66,8 @@ pub fn Progress.game(self, day: Day) -> Game {
 }
 
 pub fn Progress.is_up_to_date(self, game: Game) -> Bool {
-  record = @record_of(game.day) else return false
-  @today == game.day and record.tapes == game.tapes and record.you == game.you
+  record = @record_of(@today) else return false
+  game.day == :week(@today) and record.tapes == game.tapes and record.you == game.you
 }
 
 // A save that has been cleared or spoiled has no tapes to offer.

@@ -1,9 +1,8 @@
 // The text in which a day's nearest steps are saved. It's apart from the recordings and the stars,
 // so that it can't take them with it if it's spoiled.
 import json { Json }
-import ../rules/level { minute }
+import ../rules/level { Level, minute }
 import ../rules/tape { Tape }
-import ./days { Day }
 import ./history { History, Snapshot }
 import ./progress
 
@@ -29,10 +28,13 @@ pub fn encode(tapes: [Tape], history: History, earlier: [Snapshot]) -> Text {
 }
 
 // Returns none if the steps are spoiled, or led to other recordings than these.
-pub fn decode(text: Str, day: Day, tapes: [Tape]) -> History? {
+pub fn decode(text: Str, level: Level, tapes: [Tape]) -> History? {
   steps = try json.try_decode<Steps>(text)
   if steps.tapes != tapes { return none }
-  History { undos: try unpack(steps.undos, day, tapes), redos: try unpack(steps.redos, day, tapes) }
+  History {
+    undos: try unpack(steps.undos, level, tapes),
+    redos: try unpack(steps.redos, level, tapes),
+  }
 }
 
 fn nearest(snapshots: [Snapshot]) -> List<Snapshot> {
@@ -55,7 +57,7 @@ fn pack(snapshots: [Snapshot], present: [Tape]) -> List<Step> {
   steps
 }
 
-fn unpack(steps: [Step], day: Day, present: [Tape]) -> List<Snapshot>? {
+fn unpack(steps: [Step], level: Level, present: [Tape]) -> List<Snapshot>? {
   var snapshots = List<Snapshot>()
   var tapes: List<Tape> = present
   for step in steps {
@@ -64,7 +66,10 @@ fn unpack(steps: [Step], day: Day, present: [Tape]) -> List<Snapshot>? {
       if changed is some(tape) { tapes[who] = tape }
     }
 
-    if not (progress.fits_day(day.level(), tapes, step.you) and 0 <= step.second <= minute) { return none }
+    if not (progress.fits_day(level, tapes, step.you) and 0 <= step.second <= minute) {
+      return none
+    }
+
     snapshots.push(Snapshot { tapes, you: step.you, second: step.second })
   }
 

@@ -1,3 +1,4 @@
+import ./days { Day }
 import ./game { Game, blank_tapes, max_selves }
 
 // Ada's papers have been collected, and a turn at Photo has been undone.
@@ -12,8 +13,8 @@ fn one_each_way() -> Game {
 test "saved steps are only read with the recordings that they led to" {
   game = one_each_way()
   text = encode(game.tapes, game.history, [])
-  expect decode(text, :monday, game.tapes) == game.history
-  expect decode(text, :monday, blank_tapes()) is none
+  expect decode(text, Day.monday.level(), game.tapes) == game.history
+  expect decode(text, Day.monday.level(), blank_tapes()) is none
 }
 
 test "steps that are spoiled are dropped" {
@@ -30,7 +31,7 @@ test "steps that are spoiled are dropped" {
   )
   text = encode(game.tapes, game.history, [])
   expect text.contains(good)
-  expect decode(text.replace(good, bad), :monday, game.tapes) is none
+  expect decode(text.replace(good, bad), Day.monday.level(), game.tapes) is none
 }
 
 test "whatever step was saved, taking it leaves a game that can be saved" (
@@ -41,8 +42,9 @@ test "whatever step was saved, taking it leaves a game that can be saved" (
 ) {
   step = Step { tapes: [first, second] + List.filled(6, none), you, second: at }
   text = json.encode(Steps { tapes: blank_tapes(), undos: [step], redos: [] })
-  history = decode(text, :friday, blank_tapes()) else History {}
-  var game = Game(:friday, blank_tapes(), 0, history: history), saved = progress.Progress {}
+  history = decode(text, Day.friday.level(), blank_tapes()) else History {}
+  var game = Game.on(:week(:friday), Day.friday.level(), blank_tapes(), 0, history: history)
+  var saved = progress.Progress {}
   game.undo()
   saved.note(game)
   expect saved.game(:friday).tapes == game.tapes

@@ -1,22 +1,34 @@
 import random
+import ./design { Design }
 import ./game { blank_tapes }
 import ../rules/papers
 
-const two_days = [Day.monday, :sunday]
+const monday = DayKey.week(:monday)
+const sunday_remixed = DayKey.mine(1, 0)
 
-type Browser { progress: Progress = Progress {}, steps: Map<Day, Text> = Map() }
+type Browser { saves: Saves, steps: Map<DayKey, Text> = Map() }
+
+fn Browser.new() -> Browser {
+  var saves = Saves {}
+  _ = saves.mine.add(Design.remix(:sunday)) catch _ { panic("there's room") }
+  Browser { saves }
+}
 
 // This makes the calls that session.stet does, with no page to slow it down.
 type Tab { shelf: Shelf, play: Game }
 
-fn Tab.new(browser: Browser, day: Day) -> Tab {
-  shelf = Shelf(browser.progress, saved_day => browser.steps.get(saved_day))
-  Tab { shelf, play: shelf.open(browser.progress, day) }
+fn Tab.new(browser: Browser, day: DayKey) -> Tab {
+  shelf = Shelf(browser.saves, saved_day => browser.steps.get(saved_day))
+  Tab { shelf, play: shelf.open(browser.saves, day) }
 }
 
 fn Tab.save(edit self, edit browser: Browser) {
   @shelf.put(@play, browser.steps.get(@play.day))
-  browser.progress.note(@play)
+  match @play.day {
+    :week(_) => browser.saves.week.note(@play)
+    :mine(id, group) => browser.saves.mine.note(id, group, @play.tapes, @play.you)
+  }
+
   @shelf.save((day, text) => {
     browser.steps[day] = text
     true
@@ -24,10 +36,8 @@ fn Tab.save(edit self, edit browser: Browser) {
 }
 
 fn Tab.hear(edit self, browser: Browser) {
-  @shelf.catch_up(browser.progress)
-  if browser.progress.has_other_tapes(@play.day, @play.tapes) {
-    @play = browser.progress.game(@play.day)
-  }
+  @shelf.catch_up(browser.saves)
+  if browser.saves.has_other_tapes(@play.day, @play.tapes) { @play = browser.saves.game(@play.day) }
 }
 
 // Makes one step, which changes the recordings.
@@ -67,8 +77,9 @@ type Move = record | undo | redo | change_day | reload
 test "whatever two tabs do, Undo and Redo go along one row of versions for each day" {
   set_time_limit(120s)
   var dice = random.new(each(0..30))
-  var browser = Browser {}, rows = [Row {}, Row {}], day_of = [0, 0]
-  var tabs = [Tab(browser, :monday), Tab(browser, :monday)]
+  two_days = [monday, each(DayKey.week(:sunday), sunday_remixed)]
+  var browser = Browser(), rows = [Row {}, Row {}], day_of = [0, 0]
+  var tabs = [Tab(browser, monday), Tab(browser, monday)]
   for _ in 0..40 {
     (here, move) = (dice.below(2), Move.all[dice.below(Move.all.size)])
 
@@ -94,7 +105,7 @@ test "whatever two tabs do, Undo and Redo go along one row of versions for each 
         }
         :change_day => {
           day_of[here] = 1 - day
-          tabs[here].play = tabs[here].shelf.open(browser.progress, two_days[1 - day])
+          tabs[here].play = tabs[here].shelf.open(browser.saves, two_days[1 - day])
         }
         :reload => {
           tabs[here] = Tab(browser, two_days[day])
@@ -114,21 +125,21 @@ test "whatever two tabs do, Undo and Redo go along one row of versions for each 
   }
 }
 
-fn steps_after_reload(browser: Browser) -> Int { Tab(browser, :monday).play.history.undos.size }
+fn steps_after_reload(browser: Browser) -> Int { Tab(browser, monday).play.history.undos.size }
 
 test "a day keeps 1,000 steps, however it was opened" {
   set_time_limit(120s)
-  var dice = random.new(0), browser = Browser {}
-  var tab = Tab(browser, :monday), other = Tab(browser, :monday)
+  var dice = random.new(0), browser = Browser()
+  var tab = Tab(browser, monday), other = Tab(browser, monday)
   other.record(edit dice)
   other.save(edit browser)
-  if each(true, false) { tab.hear(browser) } else { tab = Tab(browser, :monday) }
+  if each(true, false) { tab.hear(browser) } else { tab = Tab(browser, monday) }
   for _ in 0..1001 {
     tab.record(edit dice)
     tab.save(edit browser)
   }
 
-  tab.play = tab.shelf.open(browser.progress, :monday)
+  tab.play = tab.shelf.open(browser.saves, monday)
   for _ in 0..1000 {
     expect tab.play.can_undo()
     tab.play.undo()
@@ -140,30 +151,48 @@ test "a day keeps 1,000 steps, however it was opened" {
 }
 
 test "a tab that never heard of another's change still can't undo past it" {
-  var dice = random.new(0), browser = Browser {}
-  var tab = Tab(browser, :monday), other = Tab(browser, :monday)
+  var dice = random.new(0), browser = Browser()
+  var tab = Tab(browser, monday), other = Tab(browser, monday)
   tab.record(edit dice)
   tab.save(edit browser)
   other.hear(browser)
   other.record(edit dice)
   other.save(edit browser)
-  tab.play = tab.shelf.open(browser.progress, :monday)
+  tab.play = tab.shelf.open(browser.saves, monday)
   tab.save(edit browser)
   expect tab.play.tapes == other.play.tapes and not tab.play.can_undo()
   expect steps_after_reload(browser) == 2
 }
 
 test "looking at a day doesn't save over a minute that another tab has ended" {
-  var dice = random.new(0), browser = Browser {}
-  var tab = Tab(browser, :monday)
+  var dice = random.new(0), browser = Browser()
+  var tab = Tab(browser, monday)
   tab.record(edit dice)
   tab.save(edit browser)
-  var other = Tab(browser, :monday)
+  var other = Tab(browser, monday)
   other.play.seek(0)
   other.play.end_minute()
   other.save(edit browser)
   tab.hear(browser)
-  tab.play = tab.shelf.open(browser.progress, :monday)
+  tab.play = tab.shelf.open(browser.saves, monday)
   tab.save(edit browser)
   expect tab.play.can_undo() and steps_after_reload(browser) == 2
+}
+
+test "a day's steps outlast an edit, but not a new group, even if its tapes were blank already" {
+  var dice = random.new(0), browser = Browser()
+  var tab = Tab(browser, sunday_remixed)
+  tab.record(edit dice)
+  tab.play.start_over()
+  tab.save(edit browser)
+  var design = Design.remix(:sunday)
+  design.level.windows[0].takes = 9
+  (is_new_group, group, steps) = each((false, 0, 2), (true, 1, 0))
+  browser.saves.mine.revise(1, design, is_new_group)
+  tab.shelf.catch_up(browser.saves)
+  expect tab.shelf.entries.has(sunday_remixed) == not is_new_group
+  for shelf in [tab.shelf, Tab(browser, monday).shelf] {
+    reopened = shelf.open(browser.saves, :mine(1, group))
+    expect reopened.level == design.level and reopened.history.undos.size == steps
+  }
 }

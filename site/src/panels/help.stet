@@ -60,7 +60,7 @@ pub view Solution(day: Day, on.close) {
 
   <Dialog class="solution" aria-label="A solution" on.close={on.close()}>
     <Heading title="One way through {day.title}" on.close={on.close()}/>
-    <Playback day={day} tapes={@tapes}/>
+    <Playback level={day.level()} tapes={@tapes}/>
     <Schedule level={day.level()} replay={Replay(day.level(), @tapes)} selves={@tapes.size}/>
   </Dialog>
 }

@@ -21,19 +21,20 @@ pub view Welcome() {
       </div>
       <button class="primary" autofocus on.click={session.begin()}>"Get in line"</button>
     </div>
-    <Playback day={:sunday} tapes={solution(:sunday)} start={9.0}/>
+    <Playback level={Day.sunday.level()} tapes={solution(:sunday)} start={9.0}/>
   </section>
 }
 
 pub view Finale(play: Game) {
   live figures = tally(play.replay)
 
+  :week(day) = play.day else return
   <section class="poster panel">
     <div class="ticket">
-      <p class="seal">"Cleared" <Stars count={stars(play.day.par, play.selves_used())}/></p>
+      <p class="seal">"Cleared" <Stars count={stars(day.par, play.selves_used())}/></p>
       <div class="story">
         <h2>"All aboard, and every customer was you."</h2>
-        <p class="verdict">{verdict(play.day, play.selves_used())}</p>
+        <p class="verdict">{verdict(day, play.selves_used())}</p>
         <p class="figures">
           "{@figures.stamps} stamps · {@figures.handovers.with_noun("handover", "handovers")} · "
           "{@figures.seconds_behind} s in line behind yourself"
@@ -41,7 +42,7 @@ pub view Finale(play: Game) {
       </div>
       <div class="row">
         <button on.click={session.resume()}>"Keep tinkering"</button>
-        if play.day.next() is some(tomorrow) {
+        if day.next() is some(tomorrow) {
           <button class="primary" autofocus on.click={session.open_day(tomorrow)}>
             "On to {tomorrow.title}"
           </button>
@@ -50,7 +51,7 @@ pub view Finale(play: Game) {
         }
       </div>
     </div>
-    <Playback day={play.day} tapes={play.tapes} has_sound={true}/>
+    <Playback level={play.level} tapes={play.tapes} has_sound={true}/>
   </section>
 }
 

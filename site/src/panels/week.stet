@@ -13,7 +13,7 @@ pub view Week() {
     class="week"
     aria-label="Days"
     items={Day.all}
-    selected={session.play.day}
+    selected={if session.play.day is :week(day) { day } else { :monday }}
     on.select={session.open_day(value)}
   >
     view label(day) {
@@ -32,13 +32,15 @@ pub view Stars(count: Int) {
 pub view Briefing(play: Game) {
   var shows_solution = false
 
+  :week(day) = play.day else return
+
   if @shows_solution {
-    <Solution day={play.day} on.close={@shows_solution = false}/>
+    <Solution day={day} on.close={@shows_solution = false}/>
   }
   <section class="briefing panel">
-    <p class="dateline">"{play.day.title} · par {words.selves(play.day.par)}"</p>
-    <h2>{play.day.motto}</h2>
-    <p>{briefing(play.day)}</p>
+    <p class="dateline">"{day.title} · par {words.selves(day.par)}"</p>
+    <h2>{day.motto}</h2>
+    <p>{briefing(day)}</p>
     <div class="row">
       <button
         class="small"

@@ -1,6 +1,6 @@
-import ../game/days { Day }
 import ../game/words
 import ./layout { second_of }
+import ../rules/level { Level }
 import ../rules/replay { Replay }
 import ../rules/tape { Tape }
 import ../game/game { train_gone }
@@ -10,11 +10,10 @@ import ./soundtrack { Soundtrack }
 const speed = 3.0
 
 // Plays a finished minute over and over. Any sound is for the first time only.
-pub view Playback(day: Day, tapes: List<Tape>, start: F64 = 0.0, has_sound: Bool = false) {
+pub view Playback(level: Level, tapes: List<Tape>, start: F64 = 0.0, has_sound: Bool = false) {
   var elapsed = start
   live clock = @elapsed % train_gone
-  live level = day.level()
-  live replay = Replay(@level, tapes)
+  live replay = Replay(level, tapes)
   live cast = List.filled_by(tapes.size, who => who).filter(who => not tapes[who].is_blank())
 
   task play {
@@ -29,10 +28,10 @@ pub view Playback(day: Day, tapes: List<Tape>, start: F64 = 0.0, has_sound: Bool
   }
 
   <div class="playback">
-    <Scene level={@level} replay={@replay} clock={@clock} cast={@cast} you={none}/>
+    <Scene level={level} replay={@replay} clock={@clock} cast={@cast} you={none}/>
     <span class="playback-time">{words.time(second_of(@clock))}</span>
     if has_sound and @elapsed < train_gone {
-      <Soundtrack level={@level} replay={@replay} second={second_of(@clock)}/>
+      <Soundtrack level={level} replay={@replay} second={second_of(@clock)}/>
     }
   </div>
 }
