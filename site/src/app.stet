@@ -1,9 +1,11 @@
 import icons { Icon }
+import widgets/dialog
 import widgets/tabs
 import widgets/toasts
 import widgets/tooltips
 import ./panels/controls { Controls }
 import ./panels/manifest { Flags, Manifest }
+import ./panels/day_list { DayList }
 import ./panels/timeline { Timeline }
 import ./panels/stage { Stage }
 import ./panels/week { Briefing, Week }
@@ -26,6 +28,8 @@ view Page() {
       <tabs.Panel id="days" class="today">
         if not session.has_begun {
           <Welcome/>
+        } else if session.screen is :list {
+          <DayList mine={session.saves.mine}/>
         } else if session.play.phase is :won {
           <Finale play={session.play}/>
         } else {
@@ -33,6 +37,7 @@ view Page() {
         }
       </tabs.Panel>
     </main>
+    <dialog.ConfirmDialog/>
     <toasts.ToastList/>
     <tooltips.Tooltips/>
   </div>

@@ -23,7 +23,7 @@ fn queue_command(window: Stamp) -> Command<Order> {
 var listener = shortcuts.Listener()
 
 pub fn press(event: KeyEvent) {
-  if not session.has_begun { return }
+  if not session.has_begun or session.screen is not :day { return }
   order = @listener.press(event, commands) else return
 
   // Holding a key down only makes sense for moving the clock.

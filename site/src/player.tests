@@ -1,7 +1,9 @@
 // What the page tests do over and over.
 import json
-import test_tabs { BrowserTab, css, open_blank_tab, open_tab, wait }
+import test_tabs { BrowserTab, css, open_blank_tab, open_tab, role, wait }
 import ./game/days { Day }
+import ./game/design { Design }
+import ./game/my_days { MyDays }
 import ./game/progress { Progress }
 
 pub fn open_game() -> BrowserTab {
@@ -22,6 +24,37 @@ pub fn open_save(progress: Progress) -> BrowserTab {
   tab.visit("/")
   tab.set_frame_rate(4)
   tab
+}
+
+// Opens the game at My days, in a browser that has just these.
+pub fn open_with_days(designs: [Design]) -> BrowserTab {
+  var mine = MyDays()
+  for design in designs { _ = mine.add(design) }
+  tab = open_blank_tab()
+  tab.store(:local, "sound", "false")
+  tab.store(:local, "my_days", json.encode(mine))
+  tab.visit("/")
+  tab.set_frame_rate(4)
+  open_my_days(tab)
+  tab
+}
+
+// It shares its storage with the others in this browser.
+pub fn open_another_tab() -> BrowserTab {
+  tab = open_tab("/")
+  tab.set_frame_rate(4)
+  tab
+}
+
+pub fn open_my_days(tab: BrowserTab) { tab.click(role(:tab, "My days")) }
+
+pub fn win_small_day(tab: BrowserTab) {
+  click_through(tab, ["Go to Ada", "Queue at Photo", "Go to Ada", "Keep tinkering"])
+}
+
+// What one of my days says of its par, and how many stars it has.
+pub fn standing(tab: BrowserTab) -> (Text, Int) {
+  (text_of(tab, ".dateline"), tab.count(css(".briefing .earned")))
 }
 
 pub fn saved_progress(tab: BrowserTab) -> Progress {

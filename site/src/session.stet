@@ -5,20 +5,38 @@ import ./game/days { Day, DayKey }
 import ./game/progress { Progress }
 import ./game/advice
 import ./game/game { Game }
-import ./game/saves { Saves }
+import ./game/my_days { MyDay, MyDays }
+import ./game/saves { Bookmark, Saves }
 import ./game/shelf { Shelf }
 import ./game/words
 import ./rules/errands { Errand }
 
 live progress = storage.slot("progress", Progress {}, on.outside_change: catch_up())
+live my_days = storage.slot("my_days", MyDays(), on.outside_change: catch_up())
+live bookmark = storage.slot("bookmark", Bookmark.week, shows_notice: false)
 
-live saves = Saves { week: @progress.value }
+pub live saves = Saves { week: @progress.value, mine: @my_days.value }
 
 var shelf = Shelf(@saves, day => Storage.get(:local, steps_key(day)))
 
-pub var play: Game = @shelf.open(@saves, :week(@progress.value.today))
+pub type Screen = day | list
 
-pub var has_begun: Bool = @progress.value.has_begun()
+pub var screen: Screen = if @saves.day_at(@bookmark.value) is none { :list } else { :day }
+
+// On any other screen than a day's, this is only what was played last. It's neither run nor saved.
+pub var play: Game =
+  @shelf.open(@saves, @saves.day_at(@bookmark.value) else :week(@progress.value.today))
+
+pub var has_begun: Bool =
+  @progress.value.has_begun() or not @my_days.value.days.is_empty() or @bookmark.value != :week
+
+// This changes less often than the game does, which is at every frame.
+live today = @play.day
+
+// The day that's being played, if it's one of your own.
+pub live my_day: MyDay? = @saves.my_day(@today)
+
+pub live par: Int? = if @today is :week(day) { day.par } else { @my_day?.par() }
 
 // The errand that the pointer or the keyboard's focus is on.
 var aim: Errand? = none
@@ -92,22 +110,46 @@ pub fn best(day: Day) -> Int? { @progress.value.best(day) }
 
 pub fn begin() { @has_begun = true }
 
-pub fn open_day(day: Day) {
+pub fn open_day(day: DayKey) {
   begin()
-  if @play.day == :week(day) { return }
+  if @screen is :day and day == @play.day { return }
   @aim = none
-  @play = @shelf.open(@saves, :week(day))
+  @play = @shelf.open(@saves, day)
+  @screen = :day
 }
 
-// Carries on from what another tab has recorded. That starts the day's Undo afresh, so that it
-// can't take the other tab's work back.
+pub fn open_my_day(id: Int) {
+  if @saves.key_of(id) is some(day) { open_day(day) } else { open_list() }
+}
+
+pub fn open_list() {
+  begin()
+  @screen = :list
+  mark(:list)
+}
+
+fn mark(place: Bookmark) {
+  if @bookmark.value != place { @bookmark.set(place) }
+}
+
+pub fn delete_day(id: Int) {
+  @my_days.change(it => it.delete(id))
+  drop_stray_steps()
+}
+
+// Carries on from what another tab has recorded, edited or deleted.
 fn catch_up() {
   claim @play.tapes == old @play.tapes or not (@play.can_undo() or @play.can_redo())
 
   @shelf.catch_up(@saves)
-  if @saves.has_other_tapes(@play.day, @play.tapes) {
-    @play = @saves.game(@play.day)
+  if @screen is not :day { return }
+  followed = @saves.follow(@play) else {
+    @screen = :list
+    return
   }
+
+  if followed.day != @play.day { @aim = none }
+  @play = followed
 }
 
 fn steps_key(day: DayKey) -> Text {
@@ -117,27 +159,51 @@ fn steps_key(day: DayKey) -> Text {
   }
 }
 
+// Forgets the steps of days that have been deleted, or have had tourists added or removed.
+fn drop_stray_steps() {
+  @shelf.catch_up(@saves)
+  if @my_days.has_failed { return }
+  kept = @saves.keys().map(steps_key)
+  for key in Storage.keys(:local) {
+    if key.starts_with("steps/mine/") and not kept.has(key) { _ = Storage.set(:local, key, none) }
+  }
+}
+
 task save {
+  run while @screen is :day
   restart on @play.day, @play.tapes, @play.you, @play.history
 
   @shelf.put(@play, Storage.get(:local, steps_key(@play.day)))
 
   // What came from another tab isn't saved back, since that tab may have moved on by now.
-  if not @progress.value.is_up_to_date(@play) {
-    current = copy @play
-    @progress.change(it => it.note(current))
+  current = copy @play
+  match current.day {
+    :week(_) => {
+      if not @progress.value.is_up_to_date(current) { @progress.change(it => it.note(current)) }
+      mark(:week)
+    }
+    :mine(id, group) => {
+      if @my_day is some(day) and (day.tapes != current.tapes or day.you != current.you) {
+        @my_days.change(it => it.note(id, group, current.tapes, current.you))
+      }
+
+      mark(:mine(id))
+    }
   }
 
   // Steps mustn't replace those that led to the saved recordings. So they wait while saving fails,
   // and since the slot hears no other tab meanwhile, it has to catch up before they go.
   @progress.read_again()
-  if not @progress.has_failed {
-    @shelf.save((day, text) => Storage.set(:local, steps_key(day), text))
-  }
+  @my_days.read_again()
+  (is_week_saved, are_mine_saved) = (not @progress.has_failed, not @my_days.has_failed)
+  @shelf.save((day, text) => {
+    is_saved = if day is :week(_) { is_week_saved } else { are_mine_saved }
+    is_saved and Storage.set(:local, steps_key(day), text)
+  })
 }
 
 task keep_time {
-  run while @play.phase != :paused and @play.phase != :won
+  run while @screen is :day and @play.phase != :paused and @play.phase != :won
 
   var last_frame = await Window.next_frame()
   loop {

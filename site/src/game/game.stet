@@ -80,6 +80,10 @@ pub fn Game.selves_used(self) -> Int { selves_in(@tapes) }
 
 pub fn selves_in(tapes: [Tape]) -> Int { tapes.count(tape => not tape.is_blank()) }
 
+pub fn cast_of(tapes: [Tape]) -> List<Int> {
+  List.filled_by(tapes.size, who => who).filter(who => not tapes[who].is_blank())
+}
+
 // The selves who are in the hall.
 pub fn Game.cast(self) -> List<Int> {
   List.filled_by(@tapes.size, who => who).filter(who => who == @you or not @tapes[who].is_blank())

@@ -1,4 +1,5 @@
 // Every day's recordings as they're saved, whether it's one of the week's or one of your own.
+import json { Json }
 import ../rules/tape { Tape }
 import ./days { Day, DayKey }
 import ./game { Game, blank_tapes }
@@ -6,6 +7,25 @@ import ./my_days { MyDay, MyDays }
 import ./progress { Progress, fits_day }
 
 pub data Saves { week: Progress = Progress {}, mine: MyDays = MyDays() }
+
+// What a reload goes back to. Which of the week's days that is, is saved with the week.
+pub type Bookmark = week | list | mine(Int)
+Bookmark is Json
+
+pub fn Saves.day_at(self, bookmark: Bookmark) -> DayKey? {
+  match bookmark {
+    :week => :week(@week.today)
+    :list => none
+    :mine(id) => @key_of(id)
+  }
+}
+
+pub fn Saves.key_of(self, id: Int) -> DayKey? { :mine(id, (try @mine.days.get(id)).group) }
+
+// The key that this day has now, unless it has been deleted.
+pub fn Saves.latest(self, key: DayKey) -> DayKey? {
+  if key is :mine(id, _) { @key_of(id) } else { key }
+}
 
 pub fn Saves.keys(self) -> List<DayKey> {
   Day.all.map(day => DayKey.week(day)) + @mine.days.map((id, day) => DayKey.mine(id, day.group))
@@ -37,6 +57,31 @@ pub fn Saves.has_other_tapes(self, key: DayKey, tapes: [Tape]) -> Bool {
   if key is :week(day) { return @week.has_other_tapes(day, tapes) }
   day = @my_day(key) else return true
   fits(day) and day.tapes != tapes
+}
+
+// The game as it stands after a change from outside, or none if its day has been deleted. Other
+// tapes start its Undo afresh, so that it can't take another tab's work back.
+pub fn Saves.follow(self, game: Game) -> Game? {
+  claim (result is none) == (game.day is :mine(id, _) and not @mine.days.has(id))
+  claim if result is some(next) {
+    if @has_other_tapes(game.day, game.tapes) {
+      not next.can_undo() and not next.can_redo()
+    } else {
+      next.day == game.day and next.tapes == game.tapes and next.history == game.history
+    }
+  }
+
+  claim if result is some(next) and next.day is :mine(_, _) {
+    @my_day(next.day) is some(day) and next.level == day.design.level
+  }
+
+  key = try @latest(game.day)
+  if @has_other_tapes(game.day, game.tapes) { return @game(key) }
+  if @my_day(key) is some(day) and day.design.level != game.level {
+    return Game.on(key, day.design.level, game.tapes, game.you, history: game.history)
+  }
+
+  game
 }
 
 fn fits(day: MyDay) -> Bool { fits_day(day.design.level, day.tapes, day.you) }

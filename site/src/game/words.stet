@@ -15,6 +15,10 @@ pub fn initial(tourist: Tourist) -> Text { design.initial(tourist.name) }
 
 pub fn selves(count: Int) -> Text { count.with_noun("self", "selves") }
 
+pub fn par(fewest: Int?) -> Text {
+  if fewest is some(count) { "par {selves(count)}" } else { "Not won yet" }
+}
+
 pub fn needs(window: Stamp) -> Text {
   earlier = window.needs().map(stamp => stamp.title)
   if earlier.is_empty() { "needs no stamp" } else { "needs {earlier.join(" + ")}" }

@@ -2,11 +2,11 @@
 import icons { Icon }
 import widgets/dialog { Dialog }
 import widgets/shortcuts
-import ../game/days { Day }
-import ../game/game { max_selves }
-import ../game/solutions { solution }
+import ../game/game { cast_of, max_selves }
 import ../keys
+import ../rules/level { Level }
 import ../rules/replay { Replay }
+import ../rules/tape { Tape }
 import ../scene/playback { Playback }
 import ./timeline { Schedule }
 
@@ -55,13 +55,11 @@ pub view Help(on.close) {
   </Dialog>
 }
 
-pub view Solution(day: Day, on.close) {
-  live tapes = solution(day)
-
+pub view Solution(title: Str, level: Level, tapes: List<Tape>, on.close) {
   <Dialog class="solution" aria-label="A solution" on.close={on.close()}>
-    <Heading title="One way through {day.title}" on.close={on.close()}/>
-    <Playback level={day.level()} tapes={@tapes}/>
-    <Schedule level={day.level()} replay={Replay(day.level(), @tapes)} selves={@tapes.size}/>
+    <Heading title="One way through {title}" on.close={on.close()}/>
+    <Playback level={level} tapes={tapes}/>
+    <Schedule level={level} replay={Replay(level, tapes)} cast={cast_of(tapes)}/>
   </Dialog>
 }
 

@@ -27,14 +27,17 @@ pub view Welcome() {
 
 pub view Finale(play: Game) {
   live figures = tally(play.replay)
+  live title = if play.day is :week(day) { day.title } else { session.my_day?.design.title else "" }
 
-  :week(day) = play.day else return
+  // A win that hasn't been saved yet is about to set par.
+  live par = session.par else play.selves_used()
+
   <section class="poster panel">
     <div class="ticket">
-      <p class="seal">"Cleared" <Stars count={stars(day.par, play.selves_used())}/></p>
+      <p class="seal">"Cleared" <Stars count={stars(@par, play.selves_used())}/></p>
       <div class="story">
         <h2>"All aboard, and every customer was you."</h2>
-        <p class="verdict">{verdict(day, play.selves_used())}</p>
+        <p class="verdict">{verdict(@title, @par, play.selves_used())}</p>
         <p class="figures">
           "{@figures.stamps} stamps · {@figures.handovers.with_noun("handover", "handovers")} · "
           "{@figures.seconds_behind} s in line behind yourself"
@@ -42,12 +45,13 @@ pub view Finale(play: Game) {
       </div>
       <div class="row">
         <button on.click={session.resume()}>"Keep tinkering"</button>
-        if day.next() is some(tomorrow) {
-          <button class="primary" autofocus on.click={session.open_day(tomorrow)}>
+        if play.day is :week(day) and day.next() is some(tomorrow) {
+          <button class="primary" autofocus on.click={session.open_day(:week(tomorrow))}>
             "On to {tomorrow.title}"
           </button>
         } else {
-          <p>"That's the last day. Take tomorrow off, all of you."</p>
+          if play.day is :week(_) { <p>"That's the week. Now make a day of your own."</p> }
+          <button class="primary" autofocus on.click={session.open_list()}>"On to My days"</button>
         }
       </div>
     </div>
@@ -55,14 +59,14 @@ pub view Finale(play: Game) {
   </section>
 }
 
-fn verdict(day: Day, selves: Int) -> Text {
-  rating = if selves < day.par {
+fn verdict(title: Str, par: Int, selves: Int) -> Text {
+  rating = if selves < par {
     "which beats par!"
-  } else if selves == day.par {
+  } else if selves == par {
     "which is par."
   } else {
-    "and it can be done with {day.par}."
+    "and it can be done with {par}."
   }
 
-  "{day.title} took {words.selves(selves)}, {rating}"
+  "{title} took {words.selves(selves)}, {rating}"
 }

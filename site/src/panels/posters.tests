@@ -1,6 +1,8 @@
 import test_tabs { BrowserTab, css, open_tab, wait }
+import ../game/challenge { full_solution }
+import ../game/progress { Progress }
 import ../game/solutions { script }
-import ../player { click_through, open_day, open_game, see_ada_off, text_of }
+import ../player { click_through, open_day, open_game, open_save, see_ada_off, text_of }
 
 with test_tabs
 
@@ -68,4 +70,12 @@ test "a wasted self costs a star, and erasing it wins the star back" {
   expect tab.count(css(".seal .earned")) == 2
   click_through(tab, ["Keep tinkering", "Play as No. 1", "Erase No. 1", "Play it back"])
   expect tab.count(css(".seal .earned")) == 3 and tab.count(css(".guide")) == 2
+}
+
+test "Sunday's finale points to My days" {
+  var saved = Progress {}
+  saved.note(Game(:sunday, full_solution(:sunday), 0))
+  tab = open_save(saved)
+  click_through(tab, ["Play it back", "On to My days"])
+  expect text_of(tab, "[aria-selected=true]") == "My days" and tab.count(css(".my-days")) == 1
 }

@@ -48,14 +48,14 @@ pub view Timeline(play: Game) {
 }
 
 // The lanes alone, for a minute that can't be changed.
-pub view Schedule(level: Level, replay: Replay, selves: Int) {
+pub view Schedule(level: Level, replay: Replay, cast: [Int]) {
   <div class="timeline">
     <div class="numbers">
-      for who in 0..selves { <b>{words.number(who)}</b> }
+      for who in cast { <b>{words.number(who)}</b> }
     </div>
     <div class="track">
       <Ruler/>
-      for who in 0..selves {
+      for who in cast {
         <div class="lane"><Lane level={level} replay={replay} who={who}/></div>
       }
     </div>

@@ -1,6 +1,7 @@
 .week { gap: 0.15rem; border: 0; box-shadow: none; }
 
 .week :global([role="tab"]) {
+  position: relative;
   display: grid;
   flex: 1;
   gap: 0;
@@ -13,11 +14,13 @@
 
 .week :global([aria-selected="true"]) { background: var(--accent); box-shadow: inset 0 -2px var(--coat); }
 .day { font-weight: 700; }
-.stars { font-size: 0.85em; color: var(--unearned, #54757b); }
+.mine { align-self: center; white-space: normal; }
+.mine::after { content: ""; position: absolute; inset: 0; }
+.stars { font-size: 0.85em; white-space: nowrap; color: var(--unearned, #54757b); }
 .earned { color: var(--coat); }
 
 .briefing { display: grid; gap: 0.35rem; }
-.briefing h2 { margin: 0; font: 700 1.35rem/1.15 var(--font-heading); }
+.briefing h2 { margin: 0; font: 700 1.35rem/1.15 var(--font-heading); overflow-wrap: anywhere; }
 .briefing p { margin: 0; line-height: 1.35; }
 .briefing .row { --gap: 0.35rem; margin-top: 0.3rem; }
 .briefing button { padding-inline: 0.5rem; }

@@ -3,22 +3,35 @@ import widgets/tabs
 import ../game/days { Day, briefing }
 import ../game/game { Game }
 import ../game/progress { stars }
+import ../game/solutions { solution }
 import ../game/words
 import ../session
 import ./help { Solution }
 
+type Tab = weekday(Day) | my_days
+
+const all_tabs = Day.all.map(day => Tab.weekday(day)) + [:my_days]
+
 pub view Week() {
+  live selected: Tab =
+    if session.screen is :day and session.play.day is :week(day) { :weekday(day) } else { :my_days }
+
   <tabs.Tabs
     id="days"
     class="week"
     aria-label="Days"
-    items={Day.all}
-    selected={if session.play.day is :week(day) { day } else { :monday }}
-    on.select={session.open_day(value)}
+    items={all_tabs}
+    selected={@selected}
+    on.select={if value is :weekday(day) { session.open_day(:week(day)) } else { session.open_list() }}
   >
-    view label(day) {
-      <span class="day">{day.title.first_bytes(3)}</span>
-      <Stars count={session.best(day).map(selves => stars(day.par, selves)) else 0}/>
+    view label(tab) {
+      if tab is :weekday(day) {
+        <span class="day">{day.title.first_bytes(3)}</span>
+        <Stars count={session.best(day).map(selves => stars(day.par, selves)) else 0}/>
+      } else {
+        // The tab is already selected while one of my days is open, and still leads to the list.
+        <span class="day mine" on.click={session.open_list()}>"My days"</span>
+      }
     }
   </tabs.Tabs>
 }
@@ -32,15 +45,32 @@ pub view Stars(count: Int) {
 pub view Briefing(play: Game) {
   var shows_solution = false
 
-  :week(day) = play.day else return
+  // Another tab's edit can take the win away while it's showing.
+  task close_solution {
+    run while session.par is none
+
+    @shows_solution = false
+  }
 
   if @shows_solution {
-    <Solution day={day} on.close={@shows_solution = false}/>
+    if play.day is :week(day) {
+      <Solution title={day.title} level={play.level} tapes={solution(day)} on.close={@shows_solution = false}/>
+    } else if session.my_day is some(day) and day.win is some(win) {
+      <Solution title={day.design.title} level={day.design.level} tapes={win} on.close={@shows_solution = false}/>
+    }
   }
   <section class="briefing panel">
-    <p class="dateline">"{day.title} · par {words.selves(day.par)}"</p>
-    <h2>{day.motto}</h2>
-    <p>{briefing(day)}</p>
+    if play.day is :week(day) {
+      <p class="dateline">"{day.title} · {words.par(day.par)}"</p>
+      <h2>{day.motto}</h2>
+      <p>{briefing(day)}</p>
+    } else if session.my_day is some(day) {
+      <p class="dateline">{words.par(day.par())}</p>
+      <h2><bdi>{day.design.title}</bdi> " " <Stars count={day.stars()}/></h2>
+      <div class="row">
+        <button class="small" on.click={session.open_list()}>"All my days"</button>
+      </div>
+    }
     <div class="row">
       <button
         class="small"
@@ -52,7 +82,7 @@ pub view Briefing(play: Game) {
       <button class="small" disabled={play.selves_used() == 0} on.click={session.start_over()}>
         "Start over"
       </button>
-      <button class="small" on.click={@shows_solution = true}>"Show me"</button>
+      <button class="small" disabled={session.par is none} on.click={@shows_solution = true}>"Show me"</button>
     </div>
   </section>
 }

@@ -3,7 +3,7 @@ import ./layout { second_of }
 import ../rules/level { Level }
 import ../rules/replay { Replay }
 import ../rules/tape { Tape }
-import ../game/game { train_gone }
+import ../game/game { cast_of, train_gone }
 import ./scene { Scene }
 import ./soundtrack { Soundtrack }
 
@@ -14,7 +14,7 @@ pub view Playback(level: Level, tapes: List<Tape>, start: F64 = 0.0, has_sound: 
   var elapsed = start
   live clock = @elapsed % train_gone
   live replay = Replay(level, tapes)
-  live cast = List.filled_by(tapes.size, who => who).filter(who => not tapes[who].is_blank())
+  live cast = cast_of(tapes)
 
   task play {
     var last_frame = await Window.next_frame()
