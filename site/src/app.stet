@@ -6,6 +6,7 @@ import widgets/tooltips
 import ./panels/controls { Controls }
 import ./panels/manifest { Flags, Manifest }
 import ./panels/day_list { DayList }
+import ./panels/editor { Editor }
 import ./panels/timeline { Timeline }
 import ./panels/stage { Stage }
 import ./panels/week { Briefing, Week }
@@ -17,9 +18,23 @@ import ./scene/soundtrack
 import ./panels/pad { Pad }
 import ./session
 
+// Neither of these can be undone, so each is asked about first.
+claim before session.delete_day(_) { dialog.confirm returned true }
+
+claim before session.revise_day(_, _, is_new_group) {
+  not is_new_group or dialog.confirm returned true
+}
+
 view Page() {
+  // The editor and the list can be long, and a day shouldn't open scrolled to where they were left.
+  task start_at_top {
+    restart on session.screen is :day
+
+    Window.scroll_into_view("top")
+  }
+
   <div class="page dark" on.keydown={keys.press(event)}>
-    <header>
+    <header id="top">
       <h1>"In Line Behind Myself"</h1>
       <Week/>
       <Tools/>
@@ -30,6 +45,8 @@ view Page() {
           <Welcome/>
         } else if session.screen is :list {
           <DayList mine={session.saves.mine}/>
+        } else if session.screen is :editor(job) {
+          <Editor job={job}/>
         } else if session.play.phase is :won {
           <Finale play={session.play}/>
         } else {

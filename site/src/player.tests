@@ -48,6 +48,11 @@ pub fn open_another_tab() -> BrowserTab {
 
 pub fn open_my_days(tab: BrowserTab) { tab.click(role(:tab, "My days")) }
 
+pub fn make_small_day(tab: BrowserTab) {
+  open_my_days(tab)
+  click_through(tab, ["New day", "Save"])
+}
+
 pub fn win_small_day(tab: BrowserTab) {
   click_through(tab, ["Go to Ada", "Queue at Photo", "Go to Ada", "Keep tinkering"])
 }

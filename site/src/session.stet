@@ -2,10 +2,11 @@
 import storage
 import widgets/toasts
 import ./game/days { Day, DayKey }
+import ./game/design { Design }
 import ./game/progress { Progress }
 import ./game/advice
 import ./game/game { Game }
-import ./game/my_days { MyDay, MyDays }
+import ./game/my_days { MyDay, MyDays, max_days }
 import ./game/saves { Bookmark, Saves }
 import ./game/shelf { Shelf }
 import ./game/words
@@ -19,7 +20,11 @@ pub live saves = Saves { week: @progress.value, mine: @my_days.value }
 
 var shelf = Shelf(@saves, day => Storage.get(:local, steps_key(day)))
 
-pub type Screen = day | list
+// What the editor starts from. It changes the day `target`, or else makes a new one. Cancel goes
+// `back` to a day, or else to the list.
+pub data Job { start: Design, target: DayKey?, back: DayKey? }
+
+pub type Screen = day | list | editor(Job)
 
 pub var screen: Screen = if @saves.day_at(@bookmark.value) is none { :list } else { :day }
 
@@ -132,6 +137,43 @@ fn mark(place: Bookmark) {
   if @bookmark.value != place { @bookmark.set(place) }
 }
 
+pub fn start_new_day(start: Design) {
+  if @my_days.value.is_full() { return refuse_another_day() }
+  open_editor(start, none)
+}
+
+pub fn start_editing(id: Int) {
+  day = @my_days.value.days.get(id) else return
+  open_editor(copy day.design, :mine(id, day.group))
+}
+
+fn open_editor(start: Design, target: DayKey?) {
+  @screen = :editor(Job { start, target, back: if @screen is :day { @play.day } else { none } })
+}
+
+pub fn cancel(job: Job) {
+  if job.back is some(back) and @saves.latest(back) is some(day) {
+    open_day(day)
+  } else {
+    open_list()
+  }
+}
+
+pub fn add_day(design: Design) {
+  id = @my_days.change(it => it.add(design)) catch _ { return refuse_another_day() }
+  open_my_day(id)
+}
+
+fn refuse_another_day() {
+  toasts.show("There's only room for {max_days} days. Delete one first.", kind: :warning)
+}
+
+pub fn revise_day(id: Int, design: Design, is_new_group: Bool) {
+  @my_days.change(it => it.revise(id, design, is_new_group))
+  drop_stray_steps()
+  open_my_day(id)
+}
+
 pub fn delete_day(id: Int) {
   @my_days.change(it => it.delete(id))
   drop_stray_steps()
@@ -142,6 +184,14 @@ fn catch_up() {
   claim @play.tapes == old @play.tapes or not (@play.can_undo() or @play.can_redo())
 
   @shelf.catch_up(@saves)
+  if @screen is :editor(job) and job.target is some(:mine(id, _)) {
+    @screen = if @my_days.value.days.get(id) is some(day) {
+      :editor(Job { ..job, start: day.design, target: :mine(id, day.group) })
+    } else {
+      :list
+    }
+  }
+
   if @screen is not :day { return }
   followed = @saves.follow(@play) else {
     @screen = :list

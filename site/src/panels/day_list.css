@@ -3,6 +3,6 @@
 h2 { margin: 0; font: 700 1.5rem var(--font-heading); }
 h2 small { margin-left: 0.4rem; color: var(--dim); font: 400 0.9rem var(--font-sans); }
 
-li { flex-wrap: wrap; gap: 0.35rem 1rem; }
+li { flex-wrap: wrap; align-items: center; gap: 0.35rem 1rem; }
 .about { display: grid; flex: 1 1 13rem; justify-items: start; min-width: 0; overflow-wrap: anywhere; }
-.row { --gap: 0.25rem; }
+.row { --gap: 0.25rem; flex: none; }

@@ -25,3 +25,5 @@
 .briefing .row { --gap: 0.35rem; margin-top: 0.3rem; }
 .briefing button { padding-inline: 0.5rem; }
 .dateline { color: var(--coat); font-size: 0.72rem; font-weight: 700; letter-spacing: 0.08em; text-transform: uppercase; }
+.top { display: flex; align-items: center; justify-content: space-between; }
+.top button { margin: -0.5rem -0.4rem -0.5rem 0; }

@@ -1,6 +1,7 @@
 // The days of the week, and what there is to know about the one that's open.
 import widgets/tabs
 import ../game/days { Day, briefing }
+import ../game/design { Design }
 import ../game/game { Game }
 import ../game/progress { stars }
 import ../game/solutions { solution }
@@ -13,8 +14,11 @@ type Tab = weekday(Day) | my_days
 const all_tabs = Day.all.map(day => Tab.weekday(day)) + [:my_days]
 
 pub view Week() {
-  live selected: Tab =
-    if session.screen is :day and session.play.day is :week(day) { :weekday(day) } else { :my_days }
+  live selected: Tab = if session.screen is :day and session.play.day is :week(day) {
+    :weekday(day)
+  } else {
+    :my_days
+  }
 
   <tabs.Tabs
     id="days"
@@ -22,7 +26,9 @@ pub view Week() {
     aria-label="Days"
     items={all_tabs}
     selected={@selected}
-    on.select={if value is :weekday(day) { session.open_day(:week(day)) } else { session.open_list() }}
+    on.select={
+      if value is :weekday(day) { session.open_day(:week(day)) } else { session.open_list() }
+    }
   >
     view label(tab) {
       if tab is :weekday(day) {
@@ -30,7 +36,7 @@ pub view Week() {
         <Stars count={session.best(day).map(selves => stars(day.par, selves)) else 0}/>
       } else {
         // The tab is already selected while one of my days is open, and still leads to the list.
-        <span class="day mine" on.click={session.open_list()}>"My days"</span>
+        <span class="day mine" role="presentation" on.click={session.open_list()}>"My days"</span>
       }
     }
   </tabs.Tabs>
@@ -54,21 +60,32 @@ pub view Briefing(play: Game) {
 
   if @shows_solution {
     if play.day is :week(day) {
-      <Solution title={day.title} level={play.level} tapes={solution(day)} on.close={@shows_solution = false}/>
+      <Solution
+        title={day.title}
+        level={play.level}
+        tapes={solution(day)}
+        on.close={@shows_solution = false}
+      />
     } else if session.my_day is some(day) and day.win is some(win) {
-      <Solution title={day.design.title} level={day.design.level} tapes={win} on.close={@shows_solution = false}/>
+      <Solution
+        title={day.design.title}
+        level={day.design.level}
+        tapes={win}
+        on.close={@shows_solution = false}
+      />
     }
   }
   <section class="briefing panel">
     if play.day is :week(day) {
-      <p class="dateline">"{day.title} · {words.par(day.par)}"</p>
+      <Dateline text="{day.title} · {words.par(day.par)}" design={Design.remix(day)}/>
       <h2>{day.motto}</h2>
       <p>{briefing(day)}</p>
-    } else if session.my_day is some(day) {
-      <p class="dateline">{words.par(day.par())}</p>
+    } else if play.day is :mine(id, _) and session.my_day is some(day) {
+      <Dateline text={words.par(day.par())} design={day.design}/>
       <h2><bdi>{day.design.title}</bdi> " " <Stars count={day.stars()}/></h2>
       <div class="row">
         <button class="small" on.click={session.open_list()}>"All my days"</button>
+        <button class="small" on.click={session.start_editing(id)}>"Edit"</button>
       </div>
     }
     <div class="row">
@@ -82,7 +99,16 @@ pub view Briefing(play: Game) {
       <button class="small" disabled={play.selves_used() == 0} on.click={session.start_over()}>
         "Start over"
       </button>
-      <button class="small" disabled={session.par is none} on.click={@shows_solution = true}>"Show me"</button>
+      <button class="small" disabled={session.par is none} on.click={@shows_solution = true}>
+        "Show me"
+      </button>
     </div>
   </section>
+}
+
+view Dateline(text: Str, design: Design) {
+  <div class="top">
+    <p class="dateline">{text}</p>
+    <button class="small ghost" on.click={session.start_new_day(design)}>"Remix"</button>
+  </div>
 }

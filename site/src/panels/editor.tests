@@ -1,0 +1,216 @@
+import test_tabs { BrowserTab, css }
+import ../game/design { Design }
+import ../player {
+  click_through, lane_of, make_small_day, open_another_tab, open_day, open_game, open_my_days,
+  open_with_days, standing, text_of, win_small_day,
+}
+
+with test_tabs
+
+fn open_new_day() -> BrowserTab {
+  tab = open_game()
+  open_my_days(tab)
+  tab.click("New day")
+  tab
+}
+
+fn open_won_day() -> BrowserTab {
+  tab = open_game()
+  make_small_day(tab)
+  win_small_day(tab)
+  tab
+}
+
+fn change(tab: BrowserTab, field: Str, text: Str) {
+  tab.click("Edit")
+  tab.type(field, text)
+  tab.click("Save")
+}
+
+fn add_bruno(tab: BrowserTab) {
+  click_through(tab, ["Edit", "Add a tourist"])
+  tab.type("Tourist 2: Name", "Bruno")
+  tab.click("Save")
+}
+
+fn ticked(tab: BrowserTab) -> List<Text> {
+  Stamp.all.map(stamp => "{stamp.title}").filter(title => tab.is_checked("Tourist 1: {title}"))
+}
+
+test "a new day starts with Ada, and isn't kept unless it's saved" {
+  tab = open_new_day()
+  fields = [
+    "Title", "Tourist 1: Name", "Tourist 1: Arrives", "Exit: Takes (s)", "Exit: Opens",
+    "Exit: Join by",
+  ]
+  expect fields.map(field => tab.value(field)) == ["My day", "Ada", "0:00", "4", "0:00", "1:00"]
+  expect ticked(tab) == ["Photo"] and tab.is_disabled("Remove tourist 1")
+  tab.click("Cancel")
+  expect tab.count(css(".about")) == 0
+}
+
+test "a stamp is ticked with all that it depends on, and unticked with all that depend on it" {
+  tab = open_new_day()
+  tab.click("Tourist 1: Exit")
+  expect ticked(tab) == ["Photo", "Health", "Passport", "Customs", "Visa", "Exit"]
+  tab.click("Tourist 1: Photo")
+  expect ticked(tab) == ["Health", "Customs"]
+  tab.click("Tourist 1: Health")
+  expect text_of(tab, ".wants .problem") == "Tick at least one stamp." and tab.is_disabled("Save")
+}
+
+test "a field that's out of bounds blocks Save, with the reason beside it" {
+  tab = open_new_day()
+  (field, typed, reason) = each(
+    ("Title", "x".repeat(31), "A title has 1 to 30 characters."),
+    ("Tourist 1: Name", "   ", "A name has 1 to 10 characters."),
+    ("Tourist 1: Arrives", "1:00", "Give a time from 0:00 to 0:59."),
+    ("Photo: Takes (s)", "0", "Give 1 to 20 seconds."),
+    ("Photo: Takes (s)", "21", "Give 1 to 20 seconds."),
+    ("Visa: Opens", "1:00", "Give a time from 0:00 to 0:59."),
+    ("Visa: Join by", "1:01", "Give a time from 0:00 to 1:00."),
+  )
+  tab.type(field, typed)
+  expect text_of(tab, "[aria-label='{field}'] + .problem") == reason
+  expect tab.count(css(".problem")) == 1 and tab.is_disabled("Save")
+}
+
+test "initials have to differ, in any language, and mark the papers" {
+  tab = open_new_day()
+  tab.click("Add a tourist")
+  tab.type("Tourist 1: Name", "Émile")
+  tab.type("Tourist 2: Name", "élise")
+  expect text_of(tab, ".problem") == "élise has the same initial. | Émile has the same initial."
+  expect tab.is_disabled("Save")
+  tab.type("Tourist 2: Name", "李明")
+  tab.click("Save")
+  expect text_of(tab, ".booklet") == "É | 李"
+}
+
+test "what's typed becomes the day's arrivals and hours" {
+  tab = open_new_day()
+  for _ in 0..7 { tab.click("Add a tourist") }
+  expect tab.is_disabled("Add a tourist")
+  tab.type("Tourist 8: Name", "Hiro")
+  tab.type("Tourist 8: Arrives", "15")
+  for _ in 0..7 { tab.click("Remove tourist 1") }
+  for (field, typed) in [("Takes (s)", "20"), ("Opens", "0:34"), ("Join by", "0:10")] {
+    tab.type("Health: {field}", typed)
+  }
+
+  tab.click("Save")
+  expect text_of(tab, ".who b, .who small") == "Hiro | Arrives at 0:15"
+  expect text_of(tab, ".stamp-health .takes, .shutter, .notice .hour") == "20 s | Opens 0:34 | 0:10"
+}
+
+test "a slower window flags my win, a quicker one brings it back, and a new tourist clears it" {
+  tab = open_won_day()
+  change(tab, "Photo: Takes (s)", "6")
+  expect tab.texts(css(".flags li")) == [
+    "0:13 No. 1 can't walk to Ada: the last action isn't over yet.",
+    "0:17 No. 1 can't hand back Ada's papers: their owner isn't there.",
+  ]
+  expect standing(tab) == ("Not won yet", 0) and not tab.is_disabled("Undo")
+  change(tab, "Photo: Takes (s)", "3")
+  expect tab.count(css(".flags")) == 0 and text_of(tab, ".fate") == "Aboard by 0:18"
+  expect standing(tab) == ("par 1 self", 3)
+  add_bruno(tab)
+  click_through(tab, ["Keep editing", "Cancel"])
+  expect standing(tab) == ("par 1 self", 3) and text_of(tab, ".fate") == "Aboard by 0:18"
+  add_bruno(tab)
+  tab.click("Clear and save")
+  if each(true, false) { tab.reload() }
+  expect lane_of(tab, 1) == [] and standing(tab) == ("Not won yet", 0) and tab.is_disabled("Undo")
+}
+
+test "a new title and name lose nothing, here or in another tab" {
+  first = open_won_day()
+  first.click("Start over")
+  second = open_another_tab()
+  change(first, "Title", "Hers")
+  change(first, "Tourist 1: Name", "Zoë")
+  for tab in [first, second] {
+    expect text_of(tab, ".briefing bdi, .booklet") == "Z | Hers"
+      and standing(tab) == ("par 1 self", 3)
+  }
+
+  second.click("Undo")
+  expect text_of(second, ".fate") == "Aboard by 0:18"
+}
+
+test "a new group clears the steps of a tab that's playing the day, or has put it aside" {
+  first = open_won_day()
+  first.click("Start over")
+  second = open_another_tab()
+  is_aside = each(true, false)
+  if is_aside { open_day(second, :monday) }
+  add_bruno(first)
+  first.click("Clear and save")
+  if is_aside {
+    open_my_days(second)
+    second.click("Play My day")
+  }
+
+  expect text_of(second, ".booklet") == "A | B" and second.is_disabled("Undo")
+}
+
+test "an editor follows another tab until it's typed in, and closes if the day is deleted" {
+  first = open_won_day()
+  second = open_another_tab()
+  second.click("Edit")
+  change(first, "Title", "Hers")
+  expect second.value("Title") == "Hers"
+  second.type("Title", "Mine")
+  add_bruno(first)
+  click_through(first, ["Clear and save", "Go to Bruno"])
+
+  // Saving would take Bruno away again.
+  click_through(second, ["Save", "Keep editing"])
+  expect second.value("Title") == "Mine" and text_of(first, ".passing") == "B"
+  click_through(first, ["All my days", "Delete Hers", "Delete"])
+  expect second.count(css(".my-days .empty")) == 1
+}
+
+test "a remix has its day's title, tourists and windows, and none of its recordings or wins" {
+  tab = open_won_day()
+  click_through(tab, ["Remix", "Save"])
+  expect lane_of(tab, 1) == [] and standing(tab) == ("Not won yet", 0)
+  open_day(tab, :wednesday)
+  expect not tab.is_visible("Edit")
+  click_through(tab, ["Remix", "Cancel", "Queue at Visa", "Remix", "Save"])
+  expect lane_of(tab, 1) == [] and text_of(tab, ".booklet, .shutter") == "Opens 0:34 | G | H"
+  open_my_days(tab)
+  expect text_of(tab, ".about b") == "My day | My day | Wednesday"
+    and tab.count(css(".earned")) == 3
+}
+
+test "a 21st day is refused, even if there was room when it was begun" {
+  first = open_with_days(List.filled(19, Design.starter()))
+  second = open_another_tab()
+  second.click("New day")
+  click_through(first, ["New day", "Save"])
+  second.click("Save")
+  expect second.has_text(css(".toast"), "There's only room for 20 days.")
+    and second.is_visible("Save")
+  click_through(first, each(["All my days", "New day"], ["Wait 1 s", "Remix"]))
+  expect first.has_text(css(".toast"), "There's only room for 20 days.")
+    and not first.is_visible("Save")
+  open_my_days(first)
+  expect first.count(css(".about")) == 20
+}
+
+test "the editor and the list fit a phone" {
+  set_time_limit(120s)
+  tab = open_with_days([Design { ..Design.remix(:sunday), title: "W".repeat(30) }])
+  tab.resize(360, 740)
+  expect not tab.overflows_horizontally(css("html"))
+  click_through(tab, ["Play {"W".repeat(30)}"])
+  expect not tab.overflows_horizontally(css("html"))
+  tab.click("Edit")
+  expect not tab.overflows_horizontally(css("html, .editor label"))
+  save = tab.bounding_box("Save")
+  expect save.y + save.height <= 740.0
+  tab.type("Exit: Opens", "5")
+  tab.click("Save")
+  expect tab.bounding_box(css("h1")).y >= 0.0
+}
