@@ -7,6 +7,7 @@ import ./panels/controls { Controls }
 import ./panels/manifest { Flags, Manifest }
 import ./panels/day_list { DayList }
 import ./panels/editor { Editor }
+import ./panels/sharing { BrowserCopier, Copier }
 import ./panels/timeline { Timeline }
 import ./panels/stage { Stage }
 import ./panels/week { Briefing, Week }
@@ -17,6 +18,8 @@ import ./panels/help { Help }
 import ./scene/soundtrack
 import ./panels/pad { Pad }
 import ./session
+
+with Copier = BrowserCopier {}
 
 // Neither of these can be undone, so each is asked about first.
 claim before session.delete_day(_) { dialog.confirm returned true }

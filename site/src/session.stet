@@ -1,6 +1,7 @@
 // The game that's being played in this tab, and all that changes it.
 import storage
 import widgets/toasts
+import ./game/challenge { Challenge }
 import ./game/days { Day, DayKey }
 import ./game/design { Design }
 import ./game/progress { Progress }
@@ -161,6 +162,11 @@ pub fn cancel(job: Job) {
 
 pub fn add_day(design: Design) {
   id = @my_days.change(it => it.add(design)) catch _ { return refuse_another_day() }
+  open_my_day(id)
+}
+
+pub fn receive(sent: Challenge) {
+  id = @my_days.change(it => it.receive(sent)) catch _ { return refuse_another_day() }
   open_my_day(id)
 }
 

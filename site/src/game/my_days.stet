@@ -1,7 +1,7 @@
 // The days that you've made or been sent, with their recordings and their wins.
 import json { Json }
 import ../rules/tape { Tape }
-import ./challenge { is_win }
+import ./challenge { Challenge, is_win }
 import ./design { Design }
 import ./game { blank_tapes, selves_in }
 import ./progress { TeamSize, stars }
@@ -23,6 +23,14 @@ pub fn MyDay.par(self) -> Int? { @win.map(tapes => selves_in(tapes)) }
 
 pub fn MyDay.stars(self) -> Int {
   if @par() is some(par) and @best is some(best) { stars(par, best) } else { 0 }
+}
+
+// What the day's link holds.
+pub fn MyDay.challenge(self) -> Challenge? {
+  claim if @is_sound() { (result is none) == (@win is none) }
+  claim if result is some(shared) { shared.design == @design and @win == shared.win }
+
+  Challenge.of(@design, try @win)
 }
 
 // The day is within the limits, its par can be met, and you have never done better than that.
@@ -84,6 +92,42 @@ pub fn MyDays.add(edit self, design: Design) -> Int {
   @next_id += 1
   @days[id] = MyDay { design, tapes: blank_tapes() }
   id
+}
+
+// Takes in a link's day, and returns its id.
+pub fn MyDays.receive(edit self, sent: Challenge) -> Int {
+  spec before = old @days
+  spec is_known = any _, day in before { day.design == sent.design }
+  claim fails == (not is_known and before.size == 20)
+  claim if fails { identical(self, old self) } else { @agrees_except(result, old self) }
+
+  // It's just the day that was sent, and the oldest such, if there's one already.
+  claim if succeeds {
+    @days.get(result) is some(day)
+      and day.design == sent.design
+      and is_better_of(day.win, before.get(result)?.win, sent.win)
+      and before.has(result) == is_known
+      and every id, other in before { other.design != sent.design or result <= id }
+  }
+
+  // No link changes a recording, or earns a star.
+  claim every id, day in @days {
+    if before.get(id) is some(was) {
+      day == MyDay { ..was, win: day.win } and day.stars() <= was.stars()
+    } else {
+      day.tapes == blank_tapes() and day.stars() == 0
+    }
+  }
+
+  id = @oldest_with(sent.design) else @add(sent.design)
+  var day = copy @days[id]
+  day.offer(sent.win)
+  @days[id] = day
+  id
+}
+
+fn MyDays.oldest_with(self, design: Design) -> Int? {
+  @days.keys().filter(id => @days[id].design == design).min()
 }
 
 pub fn MyDays.delete(edit self, id: Int) {

@@ -78,3 +78,39 @@ test "a save reads back, and one that's spoiled costs only that day, or its wins
   expect slower.days[1].par() is none and slower.days[1].stars() == 0 and slower.days.size == 2
   expect json.decode<MyDays>(text.replace("My day", "")).days.keys() == [2]
 }
+
+fn sent(design: Design, win: List<Tape>) -> Challenge {
+  Challenge.of(design, win) else panic("it's a win")
+}
+
+test "a link goes to the oldest day like it, and only a better win changes par" {
+  var mine = after_playing([with_a_spare])
+  _ = mine.add(small)
+  expect mine.receive(sent(small, alone)) == 1
+  for later in [by_way_of_health, with_a_spare] { _ = mine.receive(sent(small, later)) }
+  day = mine.days[1]
+  expect day.win == alone and day.tapes == with_a_spare and day.stars() == 2
+  expect mine.days.size == 2 and mine.days[2].par() is none
+}
+
+test "a link whose day differs at all adds it, with no recordings or stars" {
+  var mine = after_playing([alone]), design = small
+  match each(0..3) {
+    0 => design.title = "My Day"
+    1 => design.level.tourists[0].name = "Abe"
+    else => design.level.windows[5].opens = 1
+  }
+
+  expect mine.receive(sent(design, alone)) == 2
+  expect mine.days[2] == MyDay { design, tapes: blank_tapes(), win: alone }
+}
+
+test "a link's win outlasts a new name, and no other change" {
+  var mine = MyDays(), design = small
+  _ = mine.receive(sent(small, alone))
+  design.level.tourists[0].name = "Zoë"
+  mine.revise(1, design, false)
+  expect mine.days[1].par() == 1 and mine.days[1].stars() == 0
+  mine.revise(1, with_photo_taking(3), false)
+  expect mine.days[1].par() is none
+}

@@ -63,7 +63,7 @@ pub view Solution(title: Str, level: Level, tapes: List<Tape>, on.close) {
   </Dialog>
 }
 
-view Heading(title: Str, on.close) {
+pub view Heading(title: Str, on.close) {
   <div class="heading">
     <h2>{title}</h2>
     <button class="ghost icon" aria-label="Close" on.click={on.close()}>

@@ -7,6 +7,7 @@ import ../game/tally { tally }
 import ../game/words
 import ../scene/playback { Playback }
 import ../session
+import ./sharing { CopyLink }
 import ./week { Stars }
 
 pub view Welcome() {
@@ -51,6 +52,7 @@ pub view Finale(play: Game) {
           </button>
         } else {
           if play.day is :week(_) { <p>"That's the week. Now make a day of your own."</p> }
+          if session.my_day is some(day) { <CopyLink day={day}/> }
           <button class="primary" autofocus on.click={session.open_list()}>"On to My days"</button>
         }
       </div>

@@ -6,9 +6,12 @@ import ../player { click_through, open_day, open_game, open_save, see_ada_off, t
 
 with test_tabs
 
-// Makes the clicks of a day's solution.
 fn win(tab: BrowserTab, day: Day) {
   open_day(tab, day)
+  click_solution(tab, day)
+}
+
+pub fn click_solution(tab: BrowserTab, day: Day) {
   for who, moves in script(day) {
     if who > 0 { click_through(tab, ["End this minute"]) }
     for move in moves {

@@ -8,6 +8,7 @@ import ../game/solutions { solution }
 import ../game/words
 import ../session
 import ./help { Solution }
+import ./sharing { CopyLink }
 
 type Tab = weekday(Day) | my_days
 
@@ -86,6 +87,7 @@ pub view Briefing(play: Game) {
       <div class="row">
         <button class="small" on.click={session.open_list()}>"All my days"</button>
         <button class="small" on.click={session.start_editing(id)}>"Edit"</button>
+        <CopyLink day={day} class="small"/>
       </div>
     }
     <div class="row">
