@@ -27,6 +27,7 @@ test "a win sets par, which outlasts Start over and a reload, as Show me and Und
   expect standing(tab) == ("Not won yet", 0) and tab.is_disabled("Show me")
   click_through(tab, ["Go to Ada", "Queue at Photo", "Go to Ada"])
   expect text_of(tab, ".verdict") == "My day took 1 self, which is par."
+  expect text_of(tab, ".figures").starts_with("1 stamp · 0 handovers")
   expect tab.count(css(".seal .earned")) == 3
   tab.click("Keep tinkering")
   expect text_of(tab, ".fate") == "Aboard by 0:18"

@@ -10,6 +10,6 @@ li { margin: 0; }
 
 .manifest li { display: flex; align-items: center; gap: 0.5rem; }
 .manifest svg { width: 2rem; height: 2rem; border-radius: 50%; background: #55787d; }
-.who { display: grid; flex: 1; line-height: 1.15; }
+.who { display: grid; flex: 1; line-height: 1.15; overflow-wrap: anywhere; }
 .who small, .fate { color: var(--dim); font-size: 0.8rem; }
 .fate.good { color: var(--good); }

@@ -15,6 +15,7 @@ button {
   color: var(--ink);
   line-height: 1.2;
   white-space: normal;
+  overflow-wrap: anywhere;
 }
 
 small { color: inherit; font-size: 0.75rem; font-weight: 400; }

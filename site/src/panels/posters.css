@@ -13,7 +13,7 @@
 .ticket p { margin: 0; font-size: 1rem; line-height: 1.4; }
 .ticket > .primary { height: 3rem; padding-inline: 1.75rem; font-size: 1.15rem; font-weight: 700; }
 .row p { max-width: 11rem; font-style: italic; }
-.story { flex: 1 1 20rem; }
+.story { flex: 1 1 20rem; overflow-wrap: anywhere; }
 h2 { margin: 0 0 0.2rem; font: 700 1.6rem/1.15 var(--font-heading); color: inherit; }
 .figures { color: #5a6462; }
 

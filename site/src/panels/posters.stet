@@ -40,7 +40,8 @@ pub view Finale(play: Game) {
         <h2>"All aboard, and every customer was you."</h2>
         <p class="verdict">{verdict(@title, @par, play.selves_used())}</p>
         <p class="figures">
-          "{@figures.stamps} stamps · {@figures.handovers.with_noun("handover", "handovers")} · "
+          "{@figures.stamps.with_noun("stamp", "stamps")} · "
+          "{@figures.handovers.with_noun("handover", "handovers")} · "
           "{@figures.seconds_behind} s in line behind yourself"
         </p>
       </div>

@@ -1,5 +1,8 @@
 import test_tabs { BrowserTab, css }
-import ../player { click_through, open_day, open_game, see_ada_off, settle, text_of }
+import ../game/design { Design }
+import ../player {
+  click_through, open_day, open_game, open_with_days, see_ada_off, settle, text_of,
+}
 
 with test_tabs
 
@@ -96,4 +99,19 @@ test "the YOU tag leaves a shut line's notice in sight" {
   expect text_of(tab, ".time") == "0:22"
   notice = tab.bounding_box(css(".notice.shut"))
   expect not tab.bounding_box(css(".you-marker")).overlaps(notice)
+}
+
+test "the longest names keep clear of each other, and fit a phone" {
+  set_time_limit(120s)
+  var day = Design.remix(:sunday)
+  for i, letter in ["W", "M", "李", "Ж", "😀", "Q", "O", "ш"] {
+    day.level.tourists[i].name = letter.repeat(10)
+  }
+
+  tab = open_with_days([day])
+  tab.click("Play Sunday")
+  names = tab.bounding_boxes(css(".name"))
+  for i in 1..8 { expect not names[i].overlaps(names[i - 1]) }
+  tab.resize(360, 740)
+  expect not tab.overflows_horizontally(css("html, .pad button"))
 }

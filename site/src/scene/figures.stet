@@ -15,7 +15,10 @@ const shirts: List<Literal> = [
 ]
 
 // A number that picks a tourist's skin, hair and clothes.
-pub fn look_of(tourist: Tourist) -> Int { Int(tourist.name[0]) }
+pub fn look_of(tourist: Tourist) -> Int {
+  for c in tourist.name.chars { return Int(c) }
+  panic("a name is never empty")
+}
 
 pub view Face(look: Int, is_asleep: Bool = false) {
   <circle r="14" fill={skins[look % skins.size]}/>

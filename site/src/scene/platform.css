@@ -2,7 +2,7 @@ text { text-anchor: middle; fill: var(--ink); }
 
 .paving { fill: #d5cdb9; }
 .safety-line { stroke: #e2a51d; stroke-width: 5; stroke-dasharray: 22 10; }
-.name { font: 700 18px var(--font-heading); }
+.name { font-family: var(--font-heading); font-weight: 700; }
 .aboard { opacity: 0.45; }
 .expected { fill: #ffffff70; stroke: #7d745f; stroke-width: 1.5; stroke-dasharray: 5 4; }
 .due { font-size: 16px; font-weight: 700; }

@@ -1,4 +1,5 @@
 // The tourists on the platform, and the train that they're trying to catch.
+import unicode
 import ../game/words
 import ../rules/level { Level, hall_width, minute }
 import ../rules/replay { Replay }
@@ -21,7 +22,7 @@ pub view Platform(level: Level, replay: Replay, clock: F64) {
         <path class="expected" d="M-22 0v-30q0-12 12-15a14 14 0 1 1 20 0q12 3 12 15V0z"/>
         <text class="due" y="-14">{words.time(tourist.arrives)}</text>
       }
-      <text class="name" y="21">{tourist.name}</text>
+      <text class="name" y="21" style.font-size="{name_size(tourist.name)}px">{tourist.name}</text>
       for n, stamp in tourist.wants key n {
         x = F64(2 * n + 1 - tourist.wants.size) * 9.8
         <StampMark
@@ -34,6 +35,17 @@ pub view Platform(level: Level, replay: Replay, clock: F64) {
       }
     </g>
   }
+}
+
+// A long name is set smaller, to keep clear of its neighbors. Its width is a guess, in ems.
+fn name_size(name: Str) -> F64 {
+  var width = 0.0
+  for character in unicode.graphemes(name) {
+    is_narrow = character.size == 1 and character[0] is 'a'..='z' and character[0] is not 'm' | 'w'
+    width += if is_narrow { 0.6 } else { max(1.0, F64(unicode.display_width(character)) * 0.6) }
+  }
+
+  min(18.0, 112.0 / width)
 }
 
 // Tourists walk in from the left, and step down behind the train as they board.
