@@ -1,4 +1,5 @@
 import test_tabs { css, wait }
+import ./game/design { Design }
 import ./player { click_through, open_day, open_game, see_ada_off, settle, text_of }
 
 with test_tabs
@@ -113,5 +114,12 @@ test "clicking about at random breaks nothing" {
   set_time_limit(120s)
   tab = open_game()
   open_day(tab, each(:wednesday, :sunday))
+  tab.run_random_steps(60)
+}
+
+test "nor does it among my days, or in the editor" {
+  set_time_limit(120s)
+  tab = player.open_with_days([Design.starter(), Design.remix(:friday)])
+  tab.click(each("Play My day", "Edit Friday"))
   tab.run_random_steps(60)
 }

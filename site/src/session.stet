@@ -135,7 +135,7 @@ pub fn open_list() {
 }
 
 fn mark(place: Bookmark) {
-  if @bookmark.value != place { @bookmark.set(place) }
+  if @bookmark.value != place or @bookmark.has_failed { @bookmark.set(place) }
 }
 
 pub fn start_new_day(start: Design) {

@@ -363,3 +363,44 @@ test "whatever two tabs do, a turn stays saved until it's undone, and every step
     }
   }
 }
+
+test "a save from before there were days of my own opens, with its steps" {
+  blanks = `,{"actions":[]}`.repeat(7)
+  tapes = `[{"actions":[{"walk":{"tourist":0}},"wait","wait",{"pass":[0,"owner",{"me":0}]}]}`
+    + blanks
+    + "]"
+  step = `{"tapes":[{"actions":[]}` + ",null".repeat(7) + `],"you":0,"second":0}`
+  tab = test_tabs.open_blank_tab()
+  tab.store(
+    :local,
+    "progress",
+    `{"today":"tuesday","records":[{"day":"tuesday","tapes":` + tapes + `,"you":0,"best":2}]}`,
+  )
+  tab.store(:local, "steps/tuesday", `{"tapes":` + tapes + `,"undos":[` + step + `],"redos":[]}`)
+  tab.visit("/")
+  expect text_of(tab, ".passing") == "C" and tab.count(css(".earned")) == 3
+  expect use_up(tab, "Undo") == 1 and lane_of(tab, 1) == []
+}
+
+test "my days play on while there's no room to save, and are saved once there is" {
+  tab = open_game()
+  tab.set_storage_full(true)
+  player.make_small_day(tab)
+  click_through(tab, ["Go to Ada"])
+  tab.set_storage_full(false)
+  click_through(tab, ["Queue at Photo"])
+  tab.reload()
+  expect text_of(tab, ".briefing bdi, .served") == "A | My day" and use_up(tab, "Undo") == 2
+}
+
+test "if my days are spoiled, the week is as it was" {
+  tab = open_game()
+  see_ada_off(tab)
+  player.make_small_day(tab)
+  tab.store(:local, "my_days", "nonsense")
+  expect text_of(tab, ".briefing bdi") == "My day"
+  tab.reload()
+  expect tab.count(css(".my-days .empty")) == 1
+  player.open_day(tab, :monday)
+  expect text_of(tab, ".fate") == "Aboard by 0:31 | Needs you" and use_up(tab, "Undo") == 4
+}

@@ -114,3 +114,60 @@ test "a link's win outlasts a new name, and no other change" {
   mine.revise(1, with_photo_taking(3), false)
   expect mine.days[1].par() is none
 }
+
+type Event = play(u8) | retime(u8) | rename | regroup | hear(u8) | reload
+
+test "whatever happens to a day, par and stars agree with a list of the wins that count" (
+  events: List<Event>,
+) {
+  versions = [blank_tapes(), alone, by_way_of_health, with_a_spare]
+  var mine = after_playing([]), design = small, tapes = blank_tapes()
+
+  // Each win, in the order seen, and whether it was your own.
+  var wins = List<(List<Tape>, Bool)>()
+  for event in events {
+    match event {
+      :play(choice) => {
+        tapes = versions[choice % 4]
+        mine.note(1, mine.days[1].group, tapes, 0)
+      }
+      :retime(choice) => {
+        takes = 3 + Int(choice % 3)
+        if takes != design.level.windows[0].takes { wins.clear() }
+        design.level.windows[0].takes = takes
+        mine.revise(1, design, false)
+      }
+      :rename => {
+        design.level.tourists[0].name = if design.level.tourists[0].name == "Ada" {
+          "Zoë"
+        } else {
+          "Ada"
+        }
+
+        mine.revise(1, design, false)
+      }
+      :regroup => {
+        wins.clear()
+        tapes = blank_tapes()
+        mine.revise(1, design, true)
+      }
+      :hear(choice) => if Challenge.of(design, versions[choice % 4]) is some(shared) {
+        expect mine.receive(shared) == 1
+        wins.push((shared.win, false))
+      }
+      :reload => mine = json.decode<MyDays>(json.encode(mine))
+    }
+
+    // These recordings leave the counter after 4 seconds.
+    if tapes != blank_tapes() and design.level.windows[0].takes <= 4 { wins.push((tapes, true)) }
+    selves = wins.map(win => if win.0 == with_a_spare { 2 } else { 1 })
+    own = wins.filter(win => win.1).map(win => if win.0 == with_a_spare { 2 } else { 1 })
+    day = mine.days[1]
+    expect day.tapes == tapes and day.par() == selves.min()
+    if selves.min() is some(par) {
+      expect day.win == wins[selves.find(par) else panic("it's there")].0
+    }
+
+    expect day.stars() == if own.is_empty() { 0 } else if own.min() == selves.min() { 3 } else { 2 }
+  }
+}

@@ -50,7 +50,7 @@ test "whatever step was saved, taking it leaves a game that can be saved" (
   expect saved.game(:friday).tapes == game.tapes
 }
 
-test "a week of the longest recordings takes under a fifth of a browser's 5 MB" {
+test "a week of the longest recordings takes under a fifth of a browser's 5 MB, and 20 more days fit" {
   busy = Tape { actions: List.filled(minute, :pass(0, :me(1), :me(2))) }
   var tapes = List.filled(max_selves, busy), snapshots = List<Snapshot>()
 
@@ -61,5 +61,10 @@ test "a week of the longest recordings takes under a fifth of a browser's 5 MB" 
   }
 
   history = History { undos: snapshots[..30], redos: snapshots[30..].reversed() }
-  expect 7 * encode(snapshots[30].tapes, history, []).size < 1_000_000
+  steps = encode(snapshots[30].tapes, history, []).size
+  expect 7 * steps < 1_000_000
+
+  // Each of my days has a win's tapes too, and a design.
+  recordings = encode(tapes, History {}, []).size
+  expect 7 * (steps + recordings) + 20 * (steps + 2 * recordings + 4_000) < 5_000_000
 }
