@@ -20,6 +20,7 @@ It's written in Stet, whose pages are experimental. It has only been tried in Ch
 - **Drag along the timeline** to wait or to go back, and click a number there to take over that
   self. The scissors beside a flag cut a recording short.
 - **Undo** takes back any change to a recording, or the end of a minute, and **Redo** puts it back.
+- A round blue mark in two lanes of the timeline is a handover between those selves.
 - You win when every tourist has their stamped papers back by 1:00, with nothing flagged.
 
 The **?** button lists the keys, and **Show me** plays a solution. When a place-holder is flagged
@@ -66,8 +67,10 @@ with its own recordings, Undo and Redo. Another tab's edits and deletions show h
   steps for that day, even while it's showing a different one.
 - A day's saved steps are dropped if they're spoiled, which costs no recordings or stars. If there's
   room for the recordings but not for the steps, there's no message, and the next save tries again.
-- A best result that's read from the browser is believed. A browser that's killed, or two tabs that
-  save at once, may lose work.
+- Your own days are saved apart from the week. One that's spoiled is dropped, and a saved win that
+  doesn't win stops counting. A reload goes back to the day or the list that was used last.
+- A best result that's read from the browser is believed, unless it's below one of your days' par.
+  A browser that's killed, or two tabs that save at once, may lose work.
 
 ## The rules, and what's proved
 
@@ -130,6 +133,28 @@ tapes, and with the clock stopped, ending the minute with them does reach it. Sa
 only its own day's best result, only if it's a win, and never for the worse, so Undo and Redo can't
 cost a star. Counting the selves used, and turning that into stars, are only tested.
 
+**Each of your days that has a par can be won with that many selves.** Recordings are replayed
+before they can set a par, whether they're yours, a link's or read from the browser. It's proved
+that, whatever is then played, edited, deleted or received, the win that's kept for Show me wins the
+day as it now stands, and that your best is never below par. The win with fewer selves is kept, or
+the first on a tie. An edit keeps, recounts or clears the recordings and wins as above, and changes
+no other day. That every win by clicking does count, that a new name never spoils one, and that Show
+me draws the kept win are only tested. A link's win keeps the station's rules, but nothing checks
+that clicks could time each of its actions just so.
+
+**A link opens exactly the day that was shared.** It's proved that reading a link that the game
+wrote gives the same design and the same win. Taking one in leads to a day with just that design,
+the oldest if there are several, and changes no recording, no best result and no other day. It
+never adds a star, and it's refused exactly when it would make a 21st day. A link's length, the
+refusal of a damaged one, the clipboard and the address are only tested.
+
+**Your days keep to the limits, and to the station's rules.** It's proved that there are at most 20,
+that their numbers of tourists, arrivals, turns and hours are in range, and that each tourist wants
+a stamp and all that it depends on. Titles, names and initials are checked at every save and load,
+by a check that's only tested. The station's rules above are proved for any tourists and windows.
+It's proved that the page deletes a day, or saves one that the editor says has other tourists, only
+after a yes. The rest of the editor is only tested.
+
 The proofs are about calls that return. That none panics is only tested, and an index that isn't
 proved to be in range is checked at run time. So is whether saved tapes fit their day: if they
 don't, the day starts afresh, and they're saved over. That the game's own saves always fit is only
@@ -147,11 +172,13 @@ It's all in site/src.
 
 - rules/ has the station and its claims, the replay of the tapes, and the planning of an errand.
 - game/ has the days and their solutions, the state of play, Undo's steps, what's saved, and the
-  wording. Like rules/, it has no vars or views.
+  wording. It also has your own days, with their limits, the editor's draft and the links. Like
+  rules/, it has no vars or views.
 - scene/ draws the hall in SVG, and makes its sounds.
 - panels/ has the rest of the page, and session.stet has the state that they share.
 
 The page uses Stet's look, icons, tabs, dialog, toasts, tooltips and shortcuts. It leaves out
 extra/undo, since a save has to list the nearest steps and that package doesn't give them out. It
-also leaves out extra/data_table, since the tour group is a short list and the timeline is a chart,
-and extra/zoomable, since on a phone the buttons under the hall are quicker to use than zooming in.
+also leaves out extra/data_table, since the tour group and My days are short lists with nothing to
+sort, the editor is a form and the timeline is a chart. And it leaves out extra/zoomable, since on a
+phone the buttons under the hall are quicker to use than zooming in.
