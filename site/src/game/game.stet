@@ -47,6 +47,9 @@ pub fn blank_tapes() -> List<Tape> { List.filled(max_selves, Tape {}) }
 
 // One of the week's days, with nothing to undo.
 pub fn Game.new(day: Day, take tapes: List<Tape>, you: Int) -> Game {
+  claim result.day == :week(day) and result.tapes == tapes and result.you == you
+  claim result.history == History {}
+
   Game.on(:week(day), day.level(), tapes, you)
 }
 
