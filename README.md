@@ -19,13 +19,32 @@ It's written in Stet, whose pages are experimental. It has only been tried in Ch
 - The clock waits while you think. **End this minute** brings you back as a new self, up to eight.
 - **Drag along the timeline** to wait or to go back, and click a number there to take over that
   self. The scissors beside a flag cut a recording short.
-- **Undo** takes back any change to a recording, or the end of a minute, and **Redo** puts it back.
+- **Erase** wipes your recording, and nobody's number changes. **Remove** takes you out altogether.
+- **Undo** takes back any change to a recording, a removal or the end of a minute, and **Redo** puts
+  it back.
 - A round blue mark in two lanes of the timeline is a handover between those selves.
 - You win when every tourist has their stamped papers back by 1:00, with nothing flagged.
 
 The **?** button lists the keys, and **Show me** plays a solution. When a place-holder is flagged
 for papers that can't be stamped, the advice says to take them back, if that would clear the flag
 and raise no other.
+
+## Removing a self
+
+**Remove** takes out the self that you're playing, even one that has recorded nothing, and doesn't
+ask first. It's disabled when you're alone in the hall, between minutes, and while a winning errand
+plays out. A double click removes only one.
+
+- The others are numbered from 1 with no gap, in the order that they had. That closes any gap that
+  Erase left, too. You carry on as the last of them, stopped at the second that the clock showed.
+- A handover between two who stay is still between those two, under their new numbers.
+- A handover that one of them recorded with the removed self, or with an erased one, stays on its
+  recording. It's flagged as being with "a removed self" until you cut it or record over it, and
+  it never passes to whoever has that number next.
+- A removal is one step, and one Undo takes it back completely. Like any step, it shows in another
+  tab if it changes the recordings. Removing a last self that has recorded nothing doesn't.
+- If those who are left win, that counts at once for stars and par, and Undo doesn't take those
+  away. The finale waits for **Play it back**.
 
 ## My days
 
