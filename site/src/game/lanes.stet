@@ -54,7 +54,7 @@ fn doing_in(replay: Replay, who: Int, second: Int) -> Doing? {
     (:join(window), _) | (:wait, :queuing(window, _)) => :queuing(window)
     (:step_up(window, _), _) | (:wait, :served(window, _, _)) =>
       :served(window, end.carried_by(who))
-    (:pass(_, :me(_), :me(_)), _) => :handover(attempt.action)
+    (:pass(_, :me(_), :me(_)) | :stray_pass(_, _), _) => :handover(attempt.action)
     (:pass(_, _, _), _) => :passing(attempt.action)
     (:wait, :standing) => none
   }

@@ -171,3 +171,33 @@ test "whatever happens to a day, par and stars agree with a list of the wins tha
     expect day.stars() == if own.is_empty() { 0 } else if own.min() == selves.min() { 3 } else { 2 }
   }
 }
+
+test "a day that was saved before there were stray passes keeps its recordings, win and stars" {
+  windows = ["photo", "health", "passport", "customs", "visa", "exit"].map(
+    name => `{"window":"` + name + `","takes":4,"opens":0,"last_entry":60}`
+  )
+  design = `{"title":"My day","level":{"tourists":[{"name":"Ada","arrives":0,"wants":["photo"]}],`
+    + `"windows":[`
+    + windows.join(",")
+    + `]}}`
+  tapes = `[{"actions":[{"walk":{"tourist":0}},"wait","wait",{"pass":[0,"owner",{"me":0}]},`
+    + `{"walk":{"window":"photo"}},"wait","wait","wait",{"join":"photo"},{"step_up":["photo",0]}]},`
+    + `{"actions":[{"walk":{"window":"photo"}},`
+    + `"wait",`.repeat(12)
+    + `{"pass":[0,{"me":0},{"me":1}]},{"walk":{"tourist":0}},"wait","wait","wait",`
+    + `{"pass":[0,{"me":1},"owner"]}]}`
+    + `,{"actions":[]}`.repeat(6)
+    + "]"
+  saved = `{"days":[[1,{"design":`
+    + design
+    + `,"group":0,"tapes":`
+    + tapes
+    + `,"you":1,"win":`
+    + tapes
+    + `,"best":2}]],"next_id":2}`
+
+  mine = json.decode<MyDays>(saved)
+  relay = recorded(small.level, [[:visit(0), :queue(:photo)], [:meet(0), :visit(0)]])
+  expect mine.days[1] == MyDay { design: small, tapes: relay, you: 1, win: relay, best: 2 }
+  expect json.encode(mine) == saved
+}

@@ -88,7 +88,8 @@ pub fn fits_day(level: Level, tapes: [Tape], you: Int) -> Bool {
 
 fn fits(action: Action, tourists: Int) -> Bool {
   match action {
-    :walk(:tourist(index)) | :step_up(_, some(index)) => 0 <= index < tourists
+    :walk(:tourist(index)) | :step_up(_, some(index)) | :stray_pass(index, _) =>
+      0 <= index < tourists
     :pass(index, from, to) => 0 <= index < tourists and exists(from) and exists(to)
     else => true
   }

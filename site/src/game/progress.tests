@@ -50,4 +50,6 @@ test is_loaded {
   0, :pass(0, :me(-1), :owner) => false
   0, :walk(:tourist(2))        => false
   0, :step_up(:photo, -1)      => false
+  0, :stray_pass(1, true)      => true
+  0, :stray_pass(2, true)      => false
 }

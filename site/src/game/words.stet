@@ -46,6 +46,8 @@ pub fn deed(level: Level, action: Action) -> Text {
     :pass(tourist, _, :owner) => "hand back {papers(level, tourist)}"
     :pass(tourist, :me(from), :me(to)) =>
       "pass {papers(level, tourist)} from {number(from)} to {number(to)}"
+    :stray_pass(tourist, true) => "pass {papers(level, tourist)} to a removed self"
+    :stray_pass(tourist, false) => "take {papers(level, tourist)} from a removed self"
   }
 }
 
@@ -66,6 +68,7 @@ fn reason(level: Level, cause: Cause) -> Text {
     :absent(:owner) => "their owner isn't there"
     :at_counter(who) => "{number(who)} is busy at the counter"
     :hands_full(who, tourist) => "{number(who)} is already carrying {papers(level, tourist)}"
+    :removed => "that self is gone"
   }
 }
 

@@ -18,4 +18,5 @@ test on_wednesday {
   :absent(:owner)      => "their owner isn't there"
   :at_counter(3)       => "No. 4 is busy at the counter"
   :hands_full(0, 1)    => "No. 1 is already carrying Hiro's papers"
+  :removed             => "that self is gone"
 }

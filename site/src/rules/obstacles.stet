@@ -25,6 +25,7 @@ pub fn obstacle(station: Station, level: Level, who: Int, action: Action) -> Cau
     }
     :pass(papers, from, to) =>
       pass_obstacle(station, level, station.team[who].place, papers, from, to)
+    :stray_pass(_, _) => :removed
   }
 }
 
@@ -88,6 +89,7 @@ pub spec fn is_possible(station: Station, level: Level, who: Int, action: Action
   if actor.activity is not :standing | :queuing(_, _) { return false }
   match action {
     :wait | :walk(_) => true
+    :stray_pass(_, _) => false
     :join(window) =>
       actor.place == :window(window) and station.now <= level.hours(window).last_entry
     :step_up(window, named) => station.now >= level.hours(window).opens
@@ -177,6 +179,7 @@ spec fn is_true_cause(
       (from == :me(other) or to == :me(other)) and team[other].reachable_at(now) != actor.place
     (:pass(_, from, to), :at_counter(other)) =>
       (from == :me(other) or to == :me(other)) and team[other].activity is :served(_, _, _)
+    (:stray_pass(_, _), :removed) => true
     else => false
   }
 }

@@ -24,6 +24,7 @@ pub type Cause =
   | absent(Holder)
   | at_counter(who: Int)
   | hands_full(who: Int, papers: Int)
+  | removed
 
 // An action that was tried. It was done, unless it has a flag.
 pub data Attempt { action: Action = :wait, flag: Cause? = none }
@@ -72,6 +73,7 @@ pub fn Person.begin(edit self, level: Level, action: Action, now: Int) {
       @activity = :served(window, joined, now + level.hours(window).takes)
     }
     :pass(_, _, _) => @activity = :standing
+    :stray_pass(_, _) => panic("a stray pass is always flagged")
   }
 }
 

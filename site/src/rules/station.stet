@@ -174,6 +174,7 @@ spec fn was_done(station: Station, who: Int, action: Action) -> Bool {
     :join(window) => person.activity == :queuing(window, station.now)
     :step_up(window, _) => person.is_served_at(window)
     :pass(tourist, _, to) => station.papers[tourist].holder == to
+    :stray_pass(_, _) => false
   }
 }
 
@@ -197,6 +198,7 @@ spec fn has_begun(
       and actor.activity == :queuing(window, joined)
       and until == now + level.hours(window).takes
     :pass(_, _, _) => activity is :standing
+    :stray_pass(_, _) => false
   }
 }
 

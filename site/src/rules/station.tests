@@ -92,6 +92,14 @@ test "papers only pass from their holder, to free hands that are within reach" {
   expect flag_for(edit station, 1, :pass(1, :owner, :me(1))) == :hands_full(1, 0)
 }
 
+test "a stray pass is flagged and moves no papers, whoever is standing by" {
+  var station = with_adas_papers()
+  for who in 1..3 { carry_out(edit station, who, [:walk(:tourist(0))]) }
+  (who, is_giving) = each((0, true), (1, false))
+  expect flag_for(edit station, who, :stray_pass(0, is_giving)) == :removed
+  expect station.papers[0].holder == :me(0)
+}
+
 test "papers can't be taken off the counter, but can be caught as their holder sets off" {
   var station = with_adas_papers()
   carry_out(edit station, 1, [:walk(:window(:photo))])

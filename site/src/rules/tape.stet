@@ -3,13 +3,15 @@ import ./level { Place }
 import ./papers { Holder, Stamp }
 
 // Papers are known by the index of the tourist who owns them. A self who steps up with none named
-// was holding a place, and shows the clerk whatever it has been handed since.
+// was holding a place, and shows the clerk whatever it has been handed since. A stray pass
+// was recorded with a self who has since been removed, so it names nobody and can never be done.
 pub type Action =
   | wait
   | walk(to: Place)
   | join(window: Stamp)
   | step_up(window: Stamp, papers: Int?)
   | pass(papers: Int, from: Holder, to: Holder)
+  | stray_pass(papers: Int, is_giving: Bool)
 
 // The action that's begun in each second, from the top of the minute.
 pub data Tape { actions: List<Action> = [] }
@@ -41,7 +43,9 @@ pub fn Tape.cut(edit self, second: Size) {
   claim @is_cut_from(old self, second)
 
   @actions.truncate(second)
-  last_deed = @actions.find_last_where(action => action is :step_up(_, _) | :pass(_, _, _))
+  last_deed = @actions.find_last_where(
+    action => action is :step_up(_, _) | :pass(_, _, _) | :stray_pass(_, _)
+  )
   @actions.truncate(last_deed.map(at => at + 1) else 0)
 }
 

@@ -18,6 +18,14 @@ test "a cut leaves nobody standing in a line" {
   expect tape.is_blank()
 }
 
+test "a cut keeps a stray pass that came before it, as it would any other" {
+  var tape = Tape { actions: [:walk(:tourist(0)), :stray_pass(0, false), :walk(:tourist(1))] }
+  tape.cut(3)
+  expect tape.actions == [:walk(:tourist(0)), :stray_pass(0, false)]
+  tape.cut(1)
+  expect tape.is_blank()
+}
+
 test "a tape with any action on it isn't blank" {
   action = each(Action.walk(:door), :join(:photo), :step_up(:photo, none), :pass(0, :owner, :me(0)))
   expect not Tape { actions: [:wait, action] }.is_blank()
