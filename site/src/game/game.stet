@@ -31,7 +31,9 @@ pub type Game {
   // The finale is only reached with tapes that win.
   claim if @phase is :won { @replay.is_success(@level) }
   // Nothing else changes a recording, whatever is added later.
-  claim every pub method except [send, cut, start_over, undo, redo] { @tapes == old @tapes }
+  claim every pub method except [send, cut, remove_you, start_over, undo, redo] {
+    @tapes == old @tapes
+  }
   claim every pub method { @day == old @day and @level == old @level }
   // Whatever changes one leaves a step back to how it was, and nothing to redo.
   claim every pub method except [undo, redo] {
@@ -39,9 +41,16 @@ pub type Game {
       or (@history.undos.last() is some(step) and step.tapes == old @tapes and not @can_redo())
   }
   // And only a step touches Undo or Redo.
-  claim every pub method except [send, cut, start_over, end_minute, advance, undo, redo] {
-    @history == old @history
-  }
+  claim every pub method except [
+    send,
+    cut,
+    remove_you,
+    start_over,
+    end_minute,
+    advance,
+    undo,
+    redo,
+  ] { @history == old @history }
 
 pub fn blank_tapes() -> List<Tape> { List.filled(max_selves, Tape {}) }
 
@@ -139,6 +148,22 @@ pub fn Game.cut(edit self, who: Int, second: Size) {
   @tapes[who].cut(second)
   @replay = Replay(@level, @tapes)
   @stop_at(if who == @you { @end_of_your_tape() } else { @cue() })
+}
+
+pub fn Game.can_remove_you(self) -> Bool { @takes_orders() and @cast().size > 1 }
+
+// Takes you out of the hall. The others close up, and you carry on as the last of them.
+pub fn Game.remove_you(edit self) {
+  if not @can_remove_you() { return }
+  staying = cast_of(@tapes).filter(who => who != @you)
+  tapes = List.filled_by(@tapes.size, who => if who < staying.size {
+    @tapes[staying[who]].among(staying)
+  } else {
+    Tape {}
+  })
+
+  @remember(@second())
+  @restore(Snapshot { tapes, you: staying.size - 1, second: @second() })
 }
 
 pub fn Game.take_over(edit self, who: Int) {

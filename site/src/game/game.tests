@@ -1,3 +1,4 @@
+import random
 import ./advice
 import ./progress { Progress }
 import ./solutions { solution }
@@ -124,6 +125,83 @@ test "a self can be taken over, but not between minutes, and an erased one is th
   expect game.you == 0
 }
 
+test "a removal stops the clock at the second that it showed, and so does its Undo" {
+  var game = monday()
+  play(edit game, [:visit(0)])
+  next_minute(edit game)
+  if each(true, false) { game.toggle_clock() } else { game.send(:queue(:photo)) }
+  game.advance(0.6)
+  (shown, recorded) = (game.second(), copy game.tapes)
+  expect game.clock > F64(shown) and game.cue() > shown
+  game.remove_you()
+  expect (game.cast(), game.clock, game.phase) == ([0], F64(shown), :paused)
+  game.undo()
+  expect (game.tapes, game.you, game.clock, game.phase) == (recorded, 1, F64(shown), :paused)
+}
+
+test "you can't be removed when you're alone, between minutes, or as the day is won" {
+  var game = monday()
+  play(edit game, [:visit(0), :queue(:photo), :queue(:passport), :visit(0)])
+  expect_to_stay(game)
+  next_minute(edit game)
+  play(edit game, [:visit(1), :queue(:photo), :queue(:passport), :queue(:visa)])
+  expect game.can_remove_you()
+  if each(true, false) { game.end_minute() } else { game.send(:visit(1)) }
+  while game.phase is not :paused | :won {
+    expect_to_stay(game)
+    game.advance(0.1)
+  }
+
+  if game.phase is :won { expect_to_stay(game) }
+}
+
+fn expect_to_stay(game: Game) {
+  var after = copy game
+  after.remove_you()
+  expect after == game and not game.can_remove_you()
+}
+
+// A day on which selves are often taken over or erased, and pass a lot of papers.
+fn tangled_game(seed: Int) -> Game {
+  var dice = random.new(seed), game = Game(:sunday, blank_tapes(), 0)
+  for _ in 0..12 {
+    game.take_over(dice.below(max_selves))
+    game.resume()
+    for errand in [Errand.visit(dice.below(3)), :queue(:photo), :meet(dice.below(max_selves))] {
+      game.send(errand) catch _ {}
+    }
+
+    game.seek(0)
+    if dice.below(6) == 0 { game.cut(dice.below(max_selves), 0) }
+  }
+
+  game
+}
+
+test "those who are left have the minute that they'd have had after Erase, but for their numbers" {
+  before = tangled_game(each(0..40))
+  for you in 0..max_selves {
+    var erased = copy before
+    erased.take_over(you)
+    var removed = copy erased
+    erased.cut(you, 0)
+    removed.remove_you()
+    others = cast_of(erased.tapes)
+    expect removed.cast() == List.filled_by(others.size, who => who)
+    expect removed.you == others.size - 1 and removed.selves_used() == others.size
+    for second, frame in removed.replay.frames {
+      twin = erased.replay.frames[second]
+      expect frame.papers.map(it => it.stamps) == twin.papers.map(it => it.stamps)
+      for who, was in others {
+        (person, same) = (frame.team[who], twin.team[was])
+        expect (person.place, person.activity) == (same.place, same.activity)
+        expect (person.latest.flag is none) == (same.latest.flag is none)
+        expect frame.carried_by(who) == twin.carried_by(was)
+      }
+    }
+  }
+}
+
 test "Undo keeps the last 1,000 steps, and Redo brings them all back" {
   (pairs, kept) = each((20, 40), (501, 1000))
   var game = monday()
@@ -151,6 +229,7 @@ test "Undo keeps the last 1,000 steps, and Redo brings them all back" {
 type Click =
   | send(u8)
   | cut(who: u8, second: u8)
+  | remove_you
   | take_over(u8)
   | seek(u8)
   | toggle_clock
@@ -172,6 +251,7 @@ fn make(edit game: Game, click: Click) {
   match click {
     :send(choice) => game.send(some_errands[choice % some_errands.size]) catch _ {}
     :cut(who, second) => game.cut(who % 3, second % 60)
+    :remove_you => game.remove_you()
     :take_over(who) => game.take_over(who % 3)
     :seek(second) => game.seek(Int(second % 64) - 1)
     :toggle_clock => game.toggle_clock()
@@ -201,6 +281,7 @@ test "whatever is clicked, Undo and Redo agree with plain stacks, and the game c
     is_a_step = match click {
       :send(_) => game.phase != was.phase
       :cut(_, _) => was.takes_orders()
+      :remove_you => was.takes_orders() and was.cast() != [was.you]
       :start_over => true
       else => was.phase is :paused | :waiting | :running(_) and game.phase is :departing
     }

@@ -59,3 +59,20 @@ pub spec fn Tape.is_cut_from(self, whole: Tape, second: Int) -> Bool {
 }
 
 spec fn is_deed(action: Action) -> Bool { action is not :wait | :walk(_) | :join(_) }
+
+// This recording once only these selves are left, each numbered by its place in the list.
+pub fn Tape.among(self, staying: [Int]) -> Tape {
+  Tape { actions: @actions.map(action => action_among(action, staying)) }
+}
+
+fn action_among(action: Action, staying: [Int]) -> Action {
+  :pass(papers, from, to) = action else return action
+  giver = holder_among(from, staying) else return :stray_pass(papers, is_giving: false)
+  taker = holder_among(to, staying) else return :stray_pass(papers, is_giving: true)
+  :pass(papers, giver, taker)
+}
+
+fn holder_among(holder: Holder, staying: [Int]) -> Holder? {
+  :me(who) = holder else return :owner
+  :me(try staying.find(who))
+}
