@@ -106,6 +106,8 @@ pub fn resume() {
 
 pub fn cut(who: Int, second: Int) { @play.cut(who, second) }
 
+pub fn remove_you() { @play.remove_you() }
+
 pub fn start_over() { @play.start_over() }
 
 pub fn undo() { @play.undo() }

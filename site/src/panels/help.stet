@@ -33,6 +33,10 @@ pub view Help(on.close) {
             " to wait or to go back, and click a number there to take over that self."
           </li>
           <li><b>"Click the scissors"</b> " beside a flag to cut that self's recording short."</li>
+          <li>
+            <b>"Erase"</b> " wipes your recording, and every self keeps its number. "
+            <b>"Remove"</b> " takes you out altogether, and the others are numbered from 1."
+          </li>
         </ul>
         <h3>"The station's rules"</h3>
         <ul>

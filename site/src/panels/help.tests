@@ -31,6 +31,14 @@ test "Redo is listed with the keys" {
   expect tab.texts(css("dialog dd")).last() == "Ctrl Shift Z"
 }
 
+test "the help says how Erase and Remove differ" {
+  tab = open_game()
+  tab.click("How to play")
+  expect tab.texts(css("dialog li")).has(
+    "Erase wipes your recording, and every self keeps its number. Remove takes you out altogether, and the others are numbered from 1."
+  )
+}
+
 test "going back a second in the middle of a long errand doesn't skip to its end" {
   tab = open_game()
   open_day(tab, :wednesday)

@@ -98,6 +98,14 @@ pub view Briefing(play: Game) {
       >
         "Erase {words.number(play.you)}"
       </button>
+      // The second half of a double click is ignored, since it would remove another self.
+      <button
+        class="small"
+        disabled={not play.can_remove_you()}
+        on.click={if event.click_count < 2 { session.remove_you() }}
+      >
+        "Remove {words.number(play.you)}"
+      </button>
       <button class="small" disabled={play.selves_used() == 0} on.click={session.start_over()}>
         "Start over"
       </button>
