@@ -20,6 +20,22 @@ test "a tab that was left open doesn't wipe out what has been recorded in anothe
   expect text_of(other, ".passing") == "A | B"
 }
 
+test "a removal shows in another tab, and so does its Undo" {
+  (first, second) = (open_game(), open_game())
+  if each(false, true) {
+    player.make_small_day(first)
+    player.open_my_days(second)
+    second.click("Play My day")
+  }
+
+  click_through(first, ["Queue at Health", "End this minute", "Go to Ada"])
+  click_through(first, ["Play as No. 1", "Remove No. 1"])
+  expect text_of(second, ".numbers button") == "No. 1" and second.is_disabled("Remove No. 1")
+  expect lane_of(second, 1).last() == "0:03–0:04: collect Ada's papers"
+  first.click("Undo")
+  expect text_of(second, ".numbers button") == "No. 1 | No. 2"
+}
+
 test "a game outlasts a save that's cleared or spoiled from outside" {
   tab = open_game()
   click_through(tab, ["Go to Ada"])

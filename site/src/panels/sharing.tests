@@ -175,3 +175,20 @@ test "if the browser won't copy the link, it's shown" with Copier = LockedClipbo
   tab.click("Copy link")
   expect text_of(tab, "dialog .address").ends_with(address) and tab.count(css(".toast")) == 0
 }
+
+test "removing a spare self lowers a day's par at once, in Show me and in its link" {
+  tab = open_game()
+  make_small_day(tab)
+  click_through(tab, ["Queue at Health", "End this minute"])
+  win_small_day(tab)
+  expect standing(tab) == ("par 2 selves", 3)
+  click_through(tab, ["Play as No. 1", "Remove No. 1"])
+  expect standing(tab) == ("par 1 self", 3) and text_of(tab, ".fate") == "Aboard by 0:18"
+  tab.click("Show me")
+  expect text_of(tab, "dialog .numbers b") == "No. 1" and tab.count(css("dialog .lane")) == 1
+  expect tab.attribute(css("dialog .stretch:last-child"), "aria-label")
+    == "0:17–0:18: hand back Ada's papers"
+  click_through(tab, ["Close", "Undo"])
+  expect standing(tab) == ("par 1 self", 3) and link_of(tab) == link_to(Design.starter())
+  expect standing(open_as_friend(link_of(tab))) == ("par 1 self", 0)
+}

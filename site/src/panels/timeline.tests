@@ -1,4 +1,4 @@
-import test_tabs { css }
+import test_tabs { BrowserTab, css }
 import ../player { click_through, lane_of, open_day, open_game, see_ada_off, text_of }
 
 with test_tabs
@@ -95,4 +95,56 @@ test "a handover shows in both lanes, unlike collecting, unless it's flagged" {
   expect text_of(tab, ".handover") == "G | G" and text_of(tab, ".passing") == "G"
   click_through(tab, ["Play as No. 1", "Erase No. 1"])
   expect lane_of(tab, 1) == [] and tab.count(css(".handover")) == 0
+}
+
+// No. 1 goes to Health, No. 2 has Ada's papers stamped at Photo, and No. 3 takes them from it.
+fn open_relay() -> BrowserTab {
+  tab = open_game()
+  click_through(tab, ["Queue at Health", "End this minute", "Go to Ada", "Queue at Photo"])
+  click_through(tab, ["End this minute", "Pass papers with No. 2"])
+  tab
+}
+
+test "a handover between two who outlast a removal is still theirs, under their new numbers" {
+  tab = open_relay()
+  click_through(tab, ["Play as No. 1", "Remove No. 1"])
+  handover = "0:18–0:19: pass Ada's papers from No. 1 to No. 2"
+  expect lane_of(tab, 1).last() == handover and lane_of(tab, 2).last() == handover
+  expect tab.count(css(".flags")) == 0
+}
+
+test "a handover with a self who was removed, or erased before a removal, is flagged until it's cut" {
+  tab = open_relay()
+  tab.click("Play as No. 2")
+  if each(true, false) {
+    tab.click("Remove No. 2")
+  } else {
+    click_through(tab, ["Erase No. 2", "Play as No. 1", "End this minute", "Remove No. 2"])
+  }
+
+  flag = "0:18 No. 2 can't take Ada's papers from a removed self: that self is gone."
+  expect text_of(tab, ".flags li") == flag
+  expect lane_of(tab, 2).last() == "0:18–0:19: can't take Ada's papers from a removed self"
+
+  // A new self who does just what the old one did isn't taken for it.
+  click_through(tab, ["End this minute", "Go to Ada", "Queue at Photo", "Wait 1 s"])
+  expect text_of(tab, ".who small") == "Papers with No. 3 | Waiting, with papers"
+  tab.reload()
+  expect text_of(tab, ".flags li") == flag
+  tab.click("Cut No. 2's recording before 0:18")
+  expect tab.count(css(".flags")) == 0
+}
+
+test "papers meant for a removed self don't go to the one who gets its number, and Undo mends that" {
+  tab = open_game()
+  open_day(tab, :wednesday)
+  for _ in 0..2 { click_through(tab, ["Queue at Visa", "End this minute"]) }
+  click_through(tab, ["Go to Greta", "Pass papers with No. 1", "Play as No. 1", "Remove No. 1"])
+  expect text_of(tab, ".flags li")
+    == "0:07 No. 2 can't pass Greta's papers to a removed self: that self is gone."
+  expect tab.count(css(".handover")) == 0
+  tab.reload()
+  tab.click("Undo")
+  handover = "0:07–0:08: pass Greta's papers from No. 3 to No. 1"
+  expect lane_of(tab, 1).has(handover) and lane_of(tab, 3).last() == handover
 }
