@@ -1,8 +1,9 @@
 // One day's play: the tapes so far, which self you are, and what the clock is doing.
 import ../rules/errands { Errand }
 import ../rules/level { Level, minute }
+import ../rules/papers { Holder }
 import ../rules/replay { Replay }
-import ../rules/tape { Tape }
+import ../rules/tape { Action, Tape }
 import ./days { Day, DayKey }
 import ./history { History, Snapshot }
 
@@ -150,12 +151,57 @@ pub fn Game.cut(edit self, who: Int, second: Size) {
   @stop_at(if who == @you { @end_of_your_tape() } else { @cue() })
 }
 
-pub fn Game.can_remove_you(self) -> Bool { @takes_orders() and @cast().size > 1 }
+// The selves who are in the hall with you, in order.
+fn Game.others(self) -> List<Int> {
+  claim @lists_others(result, @tapes.size)
+
+  var others = List<Int>()
+  for who, tape in @tapes {
+    invariant @lists_others(others, who)
+
+    if who != @you and not tape.is_blank() { others.push(who) }
+  }
+
+  others
+}
+
+pub fn Game.can_remove_you(self) -> Bool {
+  claim result == (@takes_orders() and any who in 0..@tapes.size { @is_other(who) })
+
+  @takes_orders() and not @others().is_empty()
+}
 
 // Takes you out of the hall. The others close up, and you carry on as the last of them.
 pub fn Game.remove_you(edit self) {
+  spec before = old self
+  spec is_allowed = before.can_remove_you()
+  claim if not is_allowed { identical(self, before) }
+  claim @tapes.size == before.tapes.size
+
+  // The selves are numbered with no gap, and you're the last of as many as there were others.
+  claim if is_allowed {
+    @you + 1 == before.others_below(before.tapes.size)
+      and every who, tape in @tapes { tape.is_blank() == (who > @you) }
+  }
+
+  // They're in the order that they had, and each does what it did, at the same second.
+  claim every who, was in before.tapes {
+    if is_allowed and before.is_other(who) {
+      tape = @tapes[before.others_below(who)]
+      tape.actions.size == was.actions.size and every second, action in was.actions {
+        before.carries_over(action, tape.actions[second])
+      }
+    }
+  }
+
+  claim if is_allowed {
+    @clock == F64(before.second())
+      and @phase is :paused
+      and @history.undos.last() == before.snapshot(before.second())
+  }
+
   if not @can_remove_you() { return }
-  staying = cast_of(@tapes).filter(who => who != @you)
+  staying = @others()
   tapes = List.filled_by(@tapes.size, who => if who < staying.size {
     @tapes[staying[who]].among(staying)
   } else {
@@ -164,6 +210,38 @@ pub fn Game.remove_you(edit self) {
 
   @remember(@second())
   @restore(Snapshot { tapes, you: staying.size - 1, second: @second() })
+}
+
+spec fn Game.is_other(self, who: Int) -> Bool {
+  who != @you and 0 <= who < @tapes.size and not @tapes[who].is_blank()
+}
+
+spec fn Game.others_below(self, who: Int) -> Int {
+  range_list(0, who).count(lower => @is_other(lower))
+}
+
+// Whether these are just the others below `end`, each in the place that's its new number.
+spec fn Game.lists_others(self, list: [Int], end: Int) -> Bool {
+  list.size == @others_below(end)
+    and (every at, who in list { who < end and @is_other(who) and @others_below(who) == at })
+    and every who in 0..end {
+      if @is_other(who) { list.get(@others_below(who)) == who }
+    }
+}
+
+// A pass is between the same two as it was. If either has gone, it's with nobody else instead.
+spec fn Game.carries_over(self, was: Action, now: Action) -> Bool {
+  :pass(papers, from, to) = was else return now == was
+  if from is :me(giver) and not @is_other(giver) { return now == :stray_pass(papers, false) }
+  if to is :me(taker) and not @is_other(taker) { return now == :stray_pass(papers, true) }
+  now is :pass(same, new_from, new_to)
+    and same == papers
+    and @is_same_party(from, new_from)
+    and @is_same_party(to, new_to)
+}
+
+spec fn Game.is_same_party(self, was: Holder, now: Holder) -> Bool {
+  if was is :me(who) { now is :me(number) and number == @others_below(who) } else { now is :owner }
 }
 
 pub fn Game.take_over(edit self, who: Int) {
@@ -250,7 +328,25 @@ pub proof fn redo_puts_back(game: Game) {
   }
 }
 
-// A claim can't call a method that edits, so it names Undo and Redo by these.
+// Nor does one on Remove.
+pub proof fn undo_takes_removal_back(game: Game) {
+  require game.can_remove_you()
+  claim if removed(game) returns fewer and undone(fewer) returns back {
+    back.tapes == game.tapes
+      and back.replay == game.replay
+      and back.you == game.you
+      and back.clock == F64(game.second())
+      and back.phase is :paused
+      and (if game.history.undos.size < 1000 { back.history.undos == game.history.undos })
+  }
+}
+
+// A claim can't call a method that edits, so it names Remove, Undo and Redo by these.
+fn removed(take game: Game) -> Game {
+  game.remove_you()
+  game
+}
+
 fn undone(take game: Game) -> Game {
   game.undo()
   game
