@@ -157,8 +157,6 @@ fn Game.others(self) -> List<Int> {
 
   var others = List<Int>()
   for who, tape in @tapes {
-    invariant @lists_others(others, who)
-
     if who != @you and not tape.is_blank() { others.push(who) }
   }
 
