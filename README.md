@@ -106,13 +106,22 @@ a self neither goes early nor waits longer: if someone is still ahead of it, it'
 aside.
 
 **A recording changes only when you change it.** It's proved that, while a day is open, only an
-errand, a cut, Undo, Redo or starting over changes a tape. That goes for the page's own functions
-that move or run the clock, end the minute, take over a self and leave the finale. That its buttons
-and keys call those, and that a change of day or a reload leaves the tapes alone, is only tested. An
-errand changes only your own, and nothing on it before the second from which the errand counts. A
-cut changes one tape, and keeps it up to its last turn or pass before the cut. Which second an
-errand counts from, when orders are ignored, and that an errand records anything at all are only
-tested.
+errand, a cut, a removal, Undo, Redo or starting over changes a tape. That goes for the page's own
+functions that move or run the clock, end the minute, take over a self and leave the finale. That
+its buttons and keys call those, and that a change of day or a reload leaves the tapes alone, is
+only tested. An errand changes only your own, and nothing on it before the second from which the
+errand counts. A cut changes one tape, and keeps it up to its last turn or pass before the cut.
+Which second an errand counts from, when orders are ignored, and that an errand records anything at
+all are only tested.
+
+**After a removal, the selves are numbered from 1 with no gap, in the order that they had.** It's
+proved that each other self's new number counts those who stay below it, that there's no other
+recording, and that you're the last, stopped at the second that the clock showed. Each keeps every
+action at its second. A handover is still between the same two, or else it names nobody and is
+always flagged. It's proved that one Undo brings back the recordings, the self and the second, and
+that you can be removed exactly when orders are taken and another self has a recording. That those
+who are left then have the same minute as after Erase, and that the page shows the new numbers and
+counts a win at once, are only tested.
 
 **Undo and Redo bring back what you had.** It's proved that any other change to a game's tapes
 leaves a step back to them, and nothing to redo. Undo and Redo each restore just the nearest step,
