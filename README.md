@@ -93,51 +93,53 @@ with its own recordings, Undo and Redo. Another tab's edits and deletions show h
 
 ## The rules, and what's proved
 
+The proofs are about the game's rules and state. Which control does what, what's drawn and the
+browser's storage are only tested. Below, an *errand* is what one click records, a *cut* is the
+scissors or Erase, and a *step* is what one Undo takes back.
+
 **Time moves in whole seconds, and within one the self with the lower number acts first.** It's
-proved that a minute starts with every self at the door and every tourist holding unstamped papers,
-and that each second follows from the one before by one attempt from each self, in order of number,
-and then a tick of the clock. So what's proved below of an attempt or a tick holds all minute long.
+proved that a minute starts with every self at the door and every tourist holding unstamped papers.
+In each second, every self tries one action, in order of number, and then the clock ticks. Nothing
+else happens, so the station's rules below hold all minute long.
 
 **Earlier selves repeat their recorded actions exactly.** It's proved that in every second each self
-tries just the action on its tape, and that the action is either done as recorded or flagged. No
-self's action moves another. A walk ends where it was going, and a walk or a turn lasts just its
+tries just the action on its recording, and that the action is either done as recorded or flagged.
+No self's action moves another. A walk ends where it was going, and a walk or a turn lasts just its
 time. Working out those times is only tested. Stepping up to a counter is a recorded action too, so
 a self neither goes early nor waits longer: if someone is still ahead of it, it's flagged and steps
 aside.
 
-**A recording changes only when you change it.** It's proved that, while a day is open, only an
-errand, a cut, a removal, Undo, Redo or starting over changes a tape. That goes for the page's own
-functions that move or run the clock, end the minute, take over a self and leave the finale. That
-its buttons and keys call those, and that a change of day or a reload leaves the tapes alone, is
-only tested. An errand changes only your own, and nothing on it before the second from which the
-errand counts. A cut changes one tape, and keeps it up to its last turn or pass before the cut.
-Which second an errand counts from, when orders are ignored, and that an errand records anything at
-all are only tested.
+**A recording changes only when you change it, here or in another tab.** It's proved that, while you
+play a day, you can change a recording only by an errand, a cut, a removal, Undo, Redo or Start
+over. Moving or running the clock, ending the minute, taking over a self and leaving the finale
+never do. That a change of day or a reload doesn't is only tested. It's proved that an errand
+changes only your own recording, and nothing on it before the errand's starting second. A cut
+changes one recording, and keeps it up to its last turn or pass before the cut. Which second an
+errand starts from, that it records anything at all, and when clicks are ignored are only tested.
 
-**After a removal, the selves are numbered from 1 with no gap, in the order that they had.** It's
-proved that each other self's new number counts those who stay below it, that there's no other
-recording, and that you're the last, stopped at the second that the clock showed. Each keeps every
-action at its second. A handover is still between the same two, or else it names nobody and is
-always flagged. It's proved that one Undo brings back the recordings, the self and the second, and
-that you can be removed exactly when orders are taken and another self has a recording. That those
-who are left then have the same minute as after Erase, and that the page shows the new numbers and
-counts a win at once, are only tested.
+**After a removal, the selves are numbered from 1 with no gap, in the order that they had.** That's
+proved, and so is that you're the last of them, stopped at the second that the clock showed. Each
+keeps every action at its second. A handover is still between the same two, or is always flagged if
+one of them has gone. One Undo brings back the recordings, the self and the second. Unless clicks
+are being ignored, you can be removed exactly when another self has a recording. That those who are
+left have the same minute as after Erase, and that their win counts at once, are only tested.
 
-**Undo and Redo bring back what you had.** It's proved that any other change to a game's tapes
-leaves a step back to them, and nothing to redo. Undo and Redo each restore just the nearest step,
-and Redo straight after Undo leaves the tapes, the self and the second as they were. Adding a step
-drops none until there are 1,000. A day that a tab has put aside reopens with its own tapes and
-steps, unless other tapes have been saved for it. Then it opens with those, and no steps. That the
-page puts each day aside and hears of other tabs' changes, which self and second a new step holds,
-and the saving and loading of steps are only tested.
+**Undo and Redo bring back what you had.** It's proved that every change that you make to a
+recording leaves a step back, and clears Redo. Undo and Redo each restore just the nearest step, and
+Redo straight after Undo leaves the recordings, the self and the second as they were. No step is
+dropped from Undo until it has 1,000. A day that you come back to has the recordings and steps that
+you left, unless the game finds that other recordings have been saved for it. Then it opens with
+those, and no steps. Finding that out is only tested, so it isn't proved that one tab never undoes
+or saves over another's work. Keeping a day's steps as you leave it, saving and loading them, and
+which self and second a new step holds are only tested too.
 
 **An action that has become impossible is flagged with its cause.** It's proved that an action is
 flagged exactly when it's impossible, which `is_possible` in rules/obstacles.stet spells out. A
-flag's cause is true at that moment and bears on that action, and a self that it says is ahead is so
-even after a tie. The list of flags leaves none out and makes none up. That it gives each once, in
-order of time, is only tested, and so are its words. It's proved that papers at a counter are always
-ready for its stamp, so a place-holder is flagged too if it's handed some that aren't, and that
-stops a win. One whose hands are still empty takes its turn unflagged.
+flag's cause is true at that moment, and has to do with that action. The list of flags leaves none
+out and makes none up. That it gives each once, in order of time, is only tested, and so are its
+words. It's proved that papers at a counter are always ready for its stamp, so a place-holder is
+flagged too if it's handed some that aren't, and that stops a win. One whose hands are still empty
+takes its turn unflagged.
 
 **Each window serves strictly in arrival order.** It's proved that whoever is at a counter joined
 before everyone else in that line, with a tie going to the lower number, and that a line is listed
@@ -154,45 +156,44 @@ proved that papers change hands only by a pass from their holder to someone at t
 that a self carries at most one tourist's papers. A self who is just setting off still counts as
 being where it started.
 
-**A win is earned.** It's proved that the replay from which a game's flags and its win are read is
-always that of its present tapes on its day. The tapes count as a win exactly when every tourist
-holds fully stamped papers at 1:00 and no action was flagged. The finale is reached only with such
-tapes, and with the clock stopped, ending the minute with them does reach it. Saving a game changes
-only its own day's best result, only if it's a win, and never for the worse, so Undo and Redo can't
-cost a star. Counting the selves used, and turning that into stars, are only tested.
+**A win is earned.** It's proved that the flags and the win always come from the present recordings,
+played on the present day. They're a win exactly when every tourist holds fully stamped papers at
+1:00 and no action was flagged. Only a win reaches the finale, and ending the minute with the clock
+stopped always shows a win its finale. Saving a game changes only its own day's best result, only if
+it's a win, and never for the worse, so Undo and Redo can't cost a star. Counting the selves used,
+and turning that into stars, are only tested.
 
 **Each of your days that has a par can be won with that many selves.** Recordings are replayed
 before they can set a par, whether they're yours, a link's or read from the browser. It's proved
 that, whatever is then played, edited, deleted or received, the win that's kept for Show me wins the
 day as it now stands, and that your best is never below par. The win with fewer selves is kept, or
-the first on a tie. An edit keeps, recounts or clears the recordings and wins as above, and changes
-no other day. That every win by clicking does count, that a new name never spoils one, and that Show
-me draws the kept win are only tested. A link's win keeps the station's rules, but nothing checks
-that clicks could time each of its actions just so.
+the first on a tie. An edit changes no other day, and keeps its own day's recordings unless the
+tourists change. Which edits keep your earlier wins, and that every win by clicking counts, are only
+tested. A link's win keeps the station's rules, but nothing checks that clicks could time each of
+its actions just so.
 
 **A link opens exactly the day that was shared.** It's proved that reading a link that the game
 wrote gives the same design and the same win. Taking one in leads to a day with just that design,
 the oldest if there are several, and changes no recording, no best result and no other day. It
-never adds a star, and it's refused exactly when it would make a 21st day. A link's length, the
-refusal of a damaged one, the clipboard and the address are only tested.
+never adds a star, though a better win lowers par, which can cost you some. A good link is refused
+exactly when it would make a 21st day. A link's length, the refusal of a damaged one, the clipboard
+and the address are only tested.
 
 **Your days keep to the limits, and to the station's rules.** It's proved that there are at most 20,
 that their numbers of tourists, arrivals, turns and hours are in range, and that each tourist wants
 a stamp and all that it depends on. Titles, names and initials are checked at every save and load,
 by a check that's only tested. The station's rules above are proved for any tourists and windows.
-It's proved that the page deletes a day, or saves one that the editor says has other tourists, only
-after a yes. The rest of the editor is only tested.
+It's proved that Delete waits for a yes, and that Save does too once the editor has noticed a change
+of tourists. Noticing that, and the rest of the editor, are only tested.
 
-The proofs are about calls that return. That none panics is only tested, and an index that isn't
-proved to be in range is checked at run time. So is whether saved tapes fit their day: if they
-don't, the day starts afresh, and they're saved over. That the game's own saves always fit is only
-tested.
+That the game never crashes or hangs is only tested. Saved recordings are checked against their day
+as they're loaded. If they don't fit, the day starts afresh, and they're saved over. That the game's
+own saves always fit is only tested.
 
-The rest is only tested: which control does what, turning a click into actions, the clock's speed,
-which self you come back as, the browser's storage, the advice, and what's drawn. Generated clicks
-compare Undo and Redo with plain stacks, and two tabs' saves with a count of turns and a row of
-versions. A page test wins each day at par by clicking. Par is the best solution that was found, and
-isn't known to be the least. Tests check when each sound is due, but not how it sounds.
+The rest is only tested: turning a click into actions, the clock's speed, which self you come back
+as, and the advice. Generated clicks compare Undo, Redo and two tabs' saves with simple models. A
+page test wins each of the week's days at par by clicking. That par is the best solution that was
+found, and isn't known to be the least. Tests check when each sound is due, but not how it sounds.
 
 ## The code
 
