@@ -92,6 +92,12 @@ pub fn see_ada_off(tab: BrowserTab) {
   click_through(tab, ["Go to Ada", "Queue at Photo", "Queue at Passport", "Go to Ada"])
 }
 
+pub fn win_monday(tab: BrowserTab) {
+  see_ada_off(tab)
+  click_through(tab, ["End this minute", "Go to Bruno", "Queue at Photo", "Queue at Passport"])
+  click_through(tab, ["Queue at Visa", "Go to Bruno", "Keep tinkering"])
+}
+
 pub fn open_day(tab: BrowserTab, day: Day) {
   tab.click(css("[role=tab]:nth-child({Int(day) + 1})"))
 }
