@@ -1,7 +1,13 @@
+import json
+import random
 import test_tabs { BrowserTab, css }
+import ./game/days { DayKey }
+import ./game/design { Design }
+import ./game/my_days { MyDays }
+import ./game/saves { Saves }
 import ./player {
   click_through, lane_of, make_small_day, open_another_tab, open_day, open_game, open_my_days,
-  standing, text_of, win_monday,
+  open_with_days, saved_progress, standing, text_of, win_monday,
 }
 
 with test_tabs
@@ -82,4 +88,54 @@ test "turning the sound off with no room to save that is saved by the next step"
   tab.click("Go to Ada")
   tab.reload()
   expect tab.is_visible("Turn sound on")
+}
+
+// Each of two tabs has a day of the week and one of my days to itself.
+const own_days: List<List<DayKey>> = [[:week(:monday), :mine(1, 0)], [:week(:tuesday), :mine(2, 0)]]
+
+fn take_a_turn(tab: BrowserTab, day: DayKey) {
+  match day {
+    :week(weekday) => open_day(tab, weekday)
+    :mine(id, _) => {
+      open_my_days(tab)
+      tab.click("Play Day {id}")
+    }
+  }
+
+  tab.click("Queue at Exit")
+}
+
+fn turns_saved(tab: BrowserTab) -> List<List<Int>> {
+  mine = json.decode<MyDays>(tab.stored(:local, "my_days") else "")
+  saves = Saves { week: saved_progress(tab), mine }
+  own_days.map(days => days.map(day => {
+    saves.game(day).tapes[0].actions.count(action => action is :step_up(_, _))
+  }))
+}
+
+test "after a step with room, all is saved, unless another tab saved first and the page says so" {
+  set_time_limit(120s)
+  var dice = random.new(each(0..6))
+  designs = [1, 2].map(id => Design { ..Design.starter(), title: "Day {id}" })
+  tabs = [open_with_days(designs), open_another_tab()]
+
+  // These are for each tab, and then for the week and my days.
+  var taken = List.filled(2, List.filled(2, 0)), saved = copy taken
+  var is_overtaken = [[false, false], [false, false]]
+  for _ in 0..8 {
+    (here, kind, is_full) = (dice.below(4) / 3, dice.below(2), dice.below(5) < 2)
+    (there, tab) = (1 - here, tabs[here])
+    tab.set_storage_full(is_full)
+    take_a_turn(tab, own_days[here][kind])
+    if tab.is_visible("Dismiss") { tab.click("Dismiss") }
+    taken[here][kind] += 1
+    for part in 0..2 {
+      if is_full or is_overtaken[here][part] or saved[here][part] == taken[here][part] { continue }
+      saved[here][part] = taken[here][part]
+      if saved[there][part] < taken[there][part] { is_overtaken[there][part] = true }
+    }
+
+    expect turns_saved(tab) == saved
+    if not is_full { expect says_unsaved(tab) == is_overtaken[here].has(true) }
+  }
 }
