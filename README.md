@@ -84,6 +84,11 @@ with its own recordings, Undo and Redo. Another tab's edits and deletions show h
   way**. They're the steps that led to the saved recordings, whichever tab took them.
 - When another tab changes a day's recordings, this tab carries on from them and forgets its own
   steps for that day, even while it's showing a different one.
+- If there's no room to save, a notice says so, and you can play on. Once there's room, your next
+  step on any day saves all that's unsaved.
+- **The limit:** if another tab saves the week while this one has unsaved work on the week, this
+  tab can't save the week again until it's reloaded, which drops that work. The same goes for My
+  days. The other tab's work is kept, and a warning that can't be dismissed says so.
 - A day's saved steps are dropped if they're spoiled, which costs no recordings or stars. If there's
   room for the recordings but not for the steps, there's no message, and the next save tries again.
 - Your own days are saved apart from the week. One that's spoiled is dropped, and a saved win that

@@ -5,6 +5,7 @@ h1 { flex: 1; margin: 0; font-size: 1.6rem; white-space: nowrap; }
 .desk { display: grid; grid-template-columns: minmax(0, 1fr) 19rem; gap: 0.75rem; align-items: start; }
 .wide-side, .narrow-side { display: grid; grid-template-columns: minmax(0, 1fr); gap: 0.75rem; }
 .tools { display: flex; }
+.overtaken { position: sticky; bottom: 0.5rem; z-index: 2; margin: 0.75rem 0 0; }
 
 /* In one column, the panels of both sides are dealt into a single order. */
 @media (max-width: 60rem) {

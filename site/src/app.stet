@@ -57,6 +57,12 @@ view Page() {
         }
       </tabs.Panel>
     </main>
+    if session.is_overtaken {
+      <p class="overtaken alert warning" role="alert">
+        "Your changes couldn't be saved on this device, and another tab has saved since. "
+        "This tab can't save over that. Reload to drop them, and carry on from the other's work."
+      </p>
+    }
     <dialog.ConfirmDialog/>
     <toasts.ToastList/>
     <tooltips.Tooltips/>

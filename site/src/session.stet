@@ -12,10 +12,16 @@ import ./game/saves { Bookmark, Saves }
 import ./game/shelf { Shelf }
 import ./game/words
 import ./rules/errands { Errand }
+import ./scene/soundtrack
+import ./unsaved { unsaved }
 
 live progress = storage.slot("progress", Progress {}, on.outside_change: catch_up())
 live my_days = storage.slot("my_days", MyDays(), on.outside_change: catch_up())
 live bookmark = storage.slot("bookmark", Bookmark.week, shows_notice: false)
+
+live unsaved_week = unsaved(@progress, "progress")
+live unsaved_days = unsaved(@my_days, "my_days")
+pub live is_overtaken = @unsaved_week.is_overtaken or @unsaved_days.is_overtaken
 
 pub live saves = Saves { week: @progress.value, mine: @my_days.value }
 
@@ -248,6 +254,10 @@ task save {
       mark(:mine(id))
     }
   }
+
+  @unsaved_week.save_again()
+  @unsaved_days.save_again()
+  soundtrack.save_again()
 
   // Steps mustn't replace those that led to the saved recordings. So they wait while saving fails,
   // and since the slot hears no other tab meanwhile, it has to catch up before they go.

@@ -122,8 +122,8 @@ test "after a step with room, all is saved, unless another tab saved first and t
   // These are for each tab, and then for the week and my days.
   var taken = List.filled(2, List.filled(2, 0)), saved = copy taken
   var is_overtaken = [[false, false], [false, false]]
-  for _ in 0..8 {
-    (here, kind, is_full) = (dice.below(4) / 3, dice.below(2), dice.below(5) < 2)
+  for _ in 0..10 {
+    (here, kind, is_full) = (dice.below(2), dice.below(2), dice.below(5) < 2)
     (there, tab) = (1 - here, tabs[here])
     tab.set_storage_full(is_full)
     take_a_turn(tab, own_days[here][kind])

@@ -13,6 +13,10 @@ var audio: AudioContext? = none
 
 pub fn toggle() { @setting.set(not @is_on) }
 
+pub fn save_again() {
+  if @setting.has_failed { @setting.set(@is_on) }
+}
+
 // It draws nothing, and is silent when the clock jumps or runs backward.
 pub view Soundtrack(level: Level, replay: Replay, second: Int) {
   var previous = second
