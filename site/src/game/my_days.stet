@@ -18,6 +18,7 @@ pub data MyDay {
   win: List<Tape>? = none,
   best: TeamSize? = none,
 }
+MyDay is Json
 
 pub fn MyDay.par(self) -> Int? { @win.map(tapes => selves_in(tapes)) }
 
@@ -245,6 +246,8 @@ pub MyDays is StandIn {
     MyDays { days, next_id: saved.next_id }
   }
 }
+
+pub fn MyDays.from_save(text: Str) -> MyDays? { json.try_decode<MyDays>(text) }
 
 fn mended(take day: MyDay) -> MyDay {
   is_best_in_reach = if day.best is some(best) {

@@ -15,6 +15,8 @@ Record is Json
 pub data Progress { today: Day = :monday, records: List<Record> = [] }
 Progress is Json
 
+pub fn Progress.from_save(text: Str) -> Progress? { json.try_decode<Progress>(text) }
+
 pub fn Progress.best(self, day: Day) -> TeamSize? { (try @record_of(day)).best }
 
 pub fn Progress.has_begun(self) -> Bool {

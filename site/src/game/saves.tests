@@ -1,0 +1,77 @@
+import json { RawJson }
+import ./challenge { full_solution, recorded, see_ada_off }
+import ./design { Design }
+
+const wrong_values: List<Text> = [
+  "0", "-1", "1", "2", "3", "9", "0.5", "9223372036854775807", "1e400", "null", `""`, `"wiat"`,
+  `"monday"`, `"tuesday"`, `"wednesday"`, "[]", "\{}",
+]
+
+// Where each value in this JSON begins and ends, from the whole down to a word, and each name too.
+fn spans_of(text: Str) -> List<(Int, Int)> {
+  var spans = List<(Int, Int)>(), open = List<Int>(), word = 0
+  for at, byte in text.bytes {
+    if byte is not '[' | '{' | ']' | '}' | ',' | ':' { continue }
+    if word < at { spans.push((word, at)) }
+    word = at + 1
+    if byte is '[' | '{' { open.push(at) }
+    if byte is ']' | '}' { spans.push((open.pop() else panic("it was opened"), at + 1)) }
+  }
+
+  spans
+}
+
+// This save with each thing in one day's part of it changed in turn, or written twice, in every way
+// that leaves it JSON.
+fn spoiled(save: Str, part: Str) -> List<Text> {
+  (head, some(tail)) = save.cut_text(part) else panic("the part is in the save")
+  var versions = List<Text>()
+  for (from, to) in spans_of(part) {
+    was = part[from..to]
+    for value in wrong_values + ["{was},{was}", "{was}:0,{was}"] {
+      version = "{head}{part[..from]}{value}{part[to..]}{tail}"
+      if json.try_decode<RawJson>(version) is not none { versions.push(version) }
+    }
+  }
+
+  versions
+}
+
+test "whatever is wrong within one of my days, the others are read as they were saved" {
+  set_time_limit(120s)
+  var mine = MyDays()
+  for title in ["First", "Second", "Third"] {
+    design = Design { ..Design.starter(), title }
+    mine.note(mine.add(design), 0, recorded(design.level, [see_ada_off]), 0)
+  }
+
+  id = each(1..=3)
+  for text in spoiled(json.encode(mine), json.encode((id, mine.days[id]))) {
+    loaded = MyDays.from_save(text)?.days.values() else []
+    for other, day in mine.days { expect other == id or loaded.has(day) }
+  }
+}
+
+test "whatever is wrong within one of the week's days, the others keep their recordings and stars" {
+  set_time_limit(120s)
+  var week = Progress {}, begun = Game(:tuesday, blank_tapes(), 0)
+  begun.send(:visit(0))
+  week.note(Game(:monday, full_solution(:monday), 1))
+  week.note(begun)
+  week.note(Game(:wednesday, full_solution(:wednesday), 1))
+  part = week.records[each(0..3)]
+  for text in spoiled(json.encode(week), json.encode(part)) {
+    loaded = Progress.from_save(text) else Progress {}
+    for other in week.records {
+      if other.day == part.day { continue }
+      expect not loaded.has_other_tapes(other.day, other.tapes)
+        and loaded.has_other_tapes(other.day, blank_tapes())
+      if other.best is some(best) { expect loaded.best(other.day) is some(kept) and kept <= best }
+    }
+  }
+}
+
+test "a save that can't be told apart into days isn't read" {
+  text = each("", "nonsense", "[]", `{"days":3,"records":3}`, `{"days":[[1,{"design":`)
+  expect MyDays.from_save(text) is none and Progress.from_save(text) is none
+}
