@@ -91,8 +91,14 @@ with its own recordings, Undo and Redo. Another tab's edits and deletions show h
   days. The other tab's work is kept, and a warning that can't be dismissed says so.
 - A day's saved steps are dropped if they're spoiled, which costs no recordings or stars. If there's
   room for the recordings but not for the steps, there's no message, and the next save tries again.
-- Your own days are saved apart from the week. One that's spoiled is dropped, and a saved win that
-  doesn't win stops counting. A reload goes back to the day or the list that was used last.
+- Your own days are saved apart from the week. A saved win that doesn't win stops counting. A reload
+  goes back to the day or the list that was used last.
+- Damage within one saved day costs that day at most. One of yours is dropped, and one of the week's
+  starts afresh. If it gives two of yours the same id, both are kept. If it gives two of the week's
+  the same name, nothing says which is real, so that day gets the better stars and the recordings
+  that suit it better.
+- A save can't be told apart into days if it isn't JSON, or if its list of days or My days' next id
+  can't be read. Then the whole week, or all of My days, starts afresh.
 - A best result that's read from the browser is believed, unless it's below one of your days' par.
   A browser that's killed, or two tabs that save at once, may lose work.
 

@@ -15,8 +15,16 @@ import ./rules/errands { Errand }
 import ./scene/soundtrack
 import ./unsaved { unsaved }
 
-live progress = storage.slot("progress", Progress {}, from_text: Progress.from_save, on.outside_change: catch_up())
-live my_days = storage.slot("my_days", MyDays(), from_text: MyDays.from_save, on.outside_change: catch_up())
+live progress = storage.slot(
+  "progress",
+  Progress {},
+  from_text: Progress.from_save,
+  on.outside_change: catch_up(),
+)
+
+live my_days =
+  storage.slot("my_days", MyDays(), from_text: MyDays.from_save, on.outside_change: catch_up())
+
 live bookmark = storage.slot("bookmark", Bookmark.week, shows_notice: false)
 
 live unsaved_week = unsaved(@progress, "progress")

@@ -1,7 +1,8 @@
 import test_tabs { BrowserTab, css }
+import ./game/design { Design }
 import ./player {
-  click_through, lane_of, open_day, open_game, open_my_days, standing, text_of, win_monday,
-  win_small_day,
+  click_through, lane_of, open_day, open_game, open_my_days, open_with_days, standing, text_of,
+  win_monday, win_small_day,
 }
 
 with test_tabs
@@ -56,4 +57,23 @@ test "a spoiled Tuesday starts afresh, and Monday is as it was" {
   expect text_of(tab, ".dateline") == "Tuesday · par 2 selves" and lane_of(tab, 1) == []
   open_day(tab, :monday)
   expect text_of(tab, ".fate") == "Aboard by 0:31 | Aboard by 0:51" and tab.count(css(".lane")) == 2
+}
+
+// A page reads JSON with the browser's parser, which the tests of the readers don't use.
+test "nor does a day whose id is another's, or whose JSON is odd, cost another in the page" {
+  set_time_limit(120s)
+  tab = open_with_days(["First", "Second"].map(title => Design { ..Design.starter(), title }))
+  tab.click("Play Second")
+  win_small_day(tab)
+  (from, to) = each(
+    ("[1,", "[2,"),
+    ("[1,", `["one",`),
+    (`"you":0`, `"you":0,"you":1`),
+    (`"you":0`, `"you":9223372036854775807`),
+    (`"takes":4`, `"takes":1e400`),
+    (`"First"`, `"\ud83d"`),
+    (`"First"`, "[".repeat(5000) + "]".repeat(5000)),
+  )
+  spoil(tab, "my_days", `"days":[`, from, to)
+  expect is_won(tab, "Second")
 }

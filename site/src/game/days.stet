@@ -1,4 +1,5 @@
 // The seven puzzles. Each day brings one new idea.
+import json { Json }
 import ../rules/level { Hours, Level, Tourist }
 import ../rules/papers { Stamp }
 
@@ -12,6 +13,8 @@ pub table Day | title: Str  | motto: Str                | par: Int {
   saturday    | "Saturday"  | "Three for the consul"    | 4
   sunday      | "Sunday"    | "The whole coach"         | 6
 }
+
+Day is Json
 
 // Any day that can be played. To its recordings and steps, one of your own is a different day once
 // it has a different group of tourists.

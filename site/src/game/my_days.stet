@@ -1,5 +1,5 @@
 // The days that you've made or been sent, with their recordings and their wins.
-import json { Json }
+import json { Json, RawJson }
 import ../rules/tape { Tape }
 import ./challenge { Challenge, is_win }
 import ./design { Design }
@@ -18,6 +18,7 @@ pub data MyDay {
   win: List<Tape>? = none,
   best: TeamSize? = none,
 }
+
 MyDay is Json
 
 pub fn MyDay.par(self) -> Int? { @win.map(tapes => selves_in(tapes)) }
@@ -231,7 +232,7 @@ data Saved { days: Map<Int, MyDay>, next_id: Int }
 
 pub MyDays is Json
 
-// What's read from the browser isn't trusted, and one spoiled day doesn't cost the others.
+// What's read from the browser isn't trusted.
 pub MyDays is StandIn {
   fn stand_in(self) -> Saved { Saved { days: @days, next_id: @next_id } }
 
@@ -247,8 +248,6 @@ pub MyDays is StandIn {
   }
 }
 
-pub fn MyDays.from_save(text: Str) -> MyDays? { json.try_decode<MyDays>(text) }
-
 fn mended(take day: MyDay) -> MyDay {
   is_best_in_reach = if day.best is some(best) {
     day.par() is some(par) and par <= best
@@ -258,4 +257,26 @@ fn mended(take day: MyDay) -> MyDay {
 
   if not (day.has_true_win() and is_best_in_reach) { day.count_afresh() }
   day
+}
+
+// A save whose days are still to be read.
+data Parts is Json { days: List<RawJson>, next_id: Int }
+
+// If the whole can't be read, each day is read by itself, so a spoiled one doesn't cost the others.
+pub fn MyDays.from_save(text: Str) -> MyDays? {
+  if json.try_decode<MyDays>(text) is some(whole) { return whole }
+  parts = try json.try_decode<Parts>(text)
+  var saved = Saved { days: Map(), next_id: parts.next_id }
+  for part in parts.days {
+    (id, day) = json.try_decode<(Int, MyDay)>(part.text()) else continue
+    if not saved.days.has(id) {
+      saved.days[id] = day
+    } else if saved.next_id < Int.max_value() {
+      // One of the two ids is spoiled. Nothing says which, so both days are kept.
+      saved.days[saved.next_id] = day
+      saved.next_id += 1
+    }
+  }
+
+  MyDays.from_stand_in(saved)
 }

@@ -1,11 +1,12 @@
 // What's kept in the browser for the week: each day's tapes, and the fewest selves that have won
 // it.
-import json { Json }
+import json { Json, RawJson }
 import ../rules/level { Level, minute }
 import ../rules/papers { Holder }
+import ../rules/replay { Replay }
 import ../rules/tape { Action, Tape }
 import ./days { Day }
-import ./game { Game, blank_tapes, max_selves }
+import ./game { Game, blank_tapes, max_selves, selves_in }
 
 pub type TeamSize = Int where 1 <= it <= max_selves
 
@@ -15,7 +16,44 @@ Record is Json
 pub data Progress { today: Day = :monday, records: List<Record> = [] }
 Progress is Json
 
-pub fn Progress.from_save(text: Str) -> Progress? { json.try_decode<Progress>(text) }
+// If the whole can't be read, each day is read by itself, so a spoiled one doesn't cost the others.
+pub fn Progress.from_save(text: Str) -> Progress? {
+  saved = json.try_decode<Progress>(text) else try read_by_day(text)
+  var records = List<Record>()
+  for record in saved.records {
+    if records.find_where(other => other.day == record.day) is some(at) {
+      records[at] = likelier(records[at], record)
+    } else {
+      records.push(record)
+    }
+  }
+
+  Progress { ..saved, records }
+}
+
+// A save whose days are still to be read.
+data Parts is Json { today: RawJson?, records: List<RawJson> = [] }
+
+fn read_by_day(text: Str) -> Progress? {
+  parts = try json.try_decode<Parts>(text)
+  Progress {
+    today: json.try_decode<Day>(parts.today?.text() else "") else :monday,
+    records: parts.records.filter_map(part => json.try_decode<Record>(part.text())),
+  }
+}
+
+// Two records name one day if either's name is spoiled. Nothing says which, so this keeps the
+// recordings that suit the day better, and the better result.
+fn likelier(first: Record, second: Record) -> Record {
+  best = [first, second].filter_map(record => record.best).min()
+  Record { ..if second.merit() > first.merit() { second } else { first }, best }
+}
+
+// Whether there's a recording that fits the day, whether it's unflagged, and how long it is.
+fn Record.merit(self) -> (Bool, Bool, Int) {
+  if not @fits() or selves_in(@tapes) == 0 { return (false, false, 0) }
+  (true, Replay(@day.level(), @tapes).flags().is_empty(), @tapes.sum(tape => tape.actions.size))
+}
 
 pub fn Progress.best(self, day: Day) -> TeamSize? { (try @record_of(day)).best }
 

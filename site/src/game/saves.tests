@@ -47,8 +47,12 @@ test "whatever is wrong within one of my days, the others are read as they were 
 
   id = each(1..=3)
   for text in spoiled(json.encode(mine), json.encode((id, mine.days[id]))) {
-    loaded = MyDays.from_save(text)?.days.values() else []
-    for other, day in mine.days { expect other == id or loaded.has(day) }
+    loaded = MyDays.from_save(text) else MyDays()
+    for other, day in mine.days { expect other == id or loaded.days.values().has(day) }
+
+    // A day that stopped the page from loading would cost the others too.
+    saves = Saves { mine: loaded }
+    for kept, day in loaded.days { _ = saves.game(:mine(kept, day.group)) }
   }
 }
 
@@ -62,6 +66,7 @@ test "whatever is wrong within one of the week's days, the others keep their rec
   part = week.records[each(0..3)]
   for text in spoiled(json.encode(week), json.encode(part)) {
     loaded = Progress.from_save(text) else Progress {}
+    _ = loaded.game(part.day)
     for other in week.records {
       if other.day == part.day { continue }
       expect not loaded.has_other_tapes(other.day, other.tapes)
@@ -69,6 +74,15 @@ test "whatever is wrong within one of the week's days, the others keep their rec
       if other.best is some(best) { expect loaded.best(other.day) is some(kept) and kept <= best }
     }
   }
+}
+
+test "a spoiled name for the day that was open costs nothing" {
+  var week = Progress {}
+  week.note(Game(:tuesday, full_solution(:tuesday), 1))
+  text = json.encode(week)
+  expect Progress.from_save(text) == week
+  expect Progress.from_save(text.replace(`"today":"tuesday"`, `"today":"tuseday"`))
+    == Progress { ..week, today: :monday }
 }
 
 test "a save that can't be told apart into days isn't read" {
