@@ -214,3 +214,19 @@ test "the editor and the list fit a phone" {
   tab.click("Save")
   expect tab.bounding_box(css("h1")).y >= 0.0
 }
+
+test "a new title keeps the window that another tab changed meanwhile, and its win" {
+  first = open_game()
+  make_small_day(first)
+  second = open_another_tab()
+  first.click("Edit")
+  first.type("Title", "Renamed")
+  change(second, "Photo: Takes (s)", "2")
+  win_small_day(second)
+  first.click("Save")
+  for tab in [first, second] {
+    expect text_of(tab, ".stamp-photo .takes, .briefing bdi") == "2 s | Renamed"
+    expect standing(tab) == ("par 1 self", 3)
+    expect tab.count(css(".flags")) == 0 and text_of(tab, ".fate") == "Aboard by 0:16"
+  }
+}
