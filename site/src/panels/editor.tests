@@ -1,5 +1,10 @@
+import json
 import test_tabs { BrowserTab, css }
+import ../game/challenge { recorded, see_ada_off }
 import ../game/design { Design }
+import ../game/game { blank_tapes }
+import ../game/my_days { MyDay, MyDays }
+import ../rules/level { Tourist }
 import ../player {
   click_through, lane_of, make_small_day, open_another_tab, open_day, open_game, open_my_days,
   open_with_days, standing, text_of, win_small_day,
@@ -229,4 +234,88 @@ test "a new title keeps the window that another tab changed meanwhile, and its w
     expect standing(tab) == ("par 1 self", 3)
     expect tab.count(css(".flags")) == 0 and text_of(tab, ".fate") == "Aboard by 0:16"
   }
+}
+
+// Two tabs are editing a day of Ada and Bruno, which has been won and then started over.
+fn open_two_editors() -> (BrowserTab, BrowserTab) {
+  var design = Design.starter(), mine = MyDays()
+  design.level.tourists.push(Tourist { name: "Bruno", arrives: 0, wants: [:photo] })
+  id = mine.add(design)
+  win = recorded(design.level, [see_ada_off + [:visit(1), :queue(:photo), :visit(1)]])
+  for tapes in [win, blank_tapes()] { mine.note(id, 0, tapes, 0) }
+  first = open_with_days([])
+  first.store(:local, "my_days", json.encode(mine))
+  second = open_another_tab()
+  for tab in [first, second] { tab.click("Edit My day") }
+  (first, second)
+}
+
+fn saved_day(tab: BrowserTab) -> MyDay {
+  json.decode<MyDays>(tab.stored(:local, "my_days") else "").days[1]
+}
+
+const their_edits: List<(Text, Text?)> = [
+  ("Title", "Theirs"),
+  ("Tourist 1: Name", "Cleo"),
+  ("Tourist 2: Name", "Dev"),
+  ("Tourist 2: Arrives", "5"),
+  ("Tourist 2: Health", none),
+  ("Photo: Takes (s)", "2"),
+  ("Photo: Opens", "3"),
+  ("Exit: Join by", "9"),
+]
+
+fn save_edit(tab: BrowserTab, change: (Text, Text?)) {
+  if change.1 is some(text) { tab.type(change.0, text) } else { tab.click(change.0) }
+  tab.click("Save")
+}
+
+test "saving a title or a name changes just that, whatever another tab has edited" {
+  set_time_limit(120s)
+  (first, second) = open_two_editors()
+  is_title = each(true, false)
+  first.type(if is_title { "Title" } else { "Tourist 1: Name" }, "Mine")
+
+  // This is the time that it was, written another way.
+  first.type("Visa: Opens", "0")
+  save_edit(second, each(their_edits))
+  var expected = saved_day(second)
+  if is_title {
+    expected.design.title = "Mine"
+  } else {
+    expected.design.level.tourists[0].name = "Mine"
+  }
+
+  first.click("Save")
+  expect saved_day(first) == expected
+}
+
+test "for any other edit, the later Save stands" {
+  set_time_limit(120s)
+  (first, second) = open_two_editors()
+  var expected = saved_day(first).design
+  first.type("Title", "Mine")
+  expected.title = "Mine"
+  save_edit(second, each(their_edits[2], their_edits[5]))
+  first.type("Visa: Opens", "7")
+  expected.level.windows[4].opens = 7
+  first.click("Save")
+  expect saved_day(first).design == expected
+}
+
+test "a name that clashes with one that another tab has saved blocks Save, and loses neither" {
+  (first, second) = open_two_editors()
+  first.type("Tourist 1: Name", "Dora")
+  save_edit(second, ("Tourist 2: Name", "Dev"))
+  var expected = saved_day(second)
+  first.click("Save")
+  expect saved_day(first) == expected and first.is_disabled("Save")
+  expect text_of(first, ".problem") == "Dev has the same initial. | Dora has the same initial."
+
+  second.click("Edit")
+  save_edit(second, ("Photo: Takes (s)", "2"))
+  expected = saved_day(second)
+  expected.design.level.tourists[0].name = "Flora"
+  save_edit(first, ("Tourist 1: Name", "Flora"))
+  expect saved_day(first) == expected
 }
