@@ -65,8 +65,12 @@ with its own recordings, Undo and Redo. Another tab's edits and deletions show h
   recordings and steps, and drops every win but that of your present recordings, if they still win.
 - Adding or removing a tourist clears the day's recordings, steps and wins. Save asks first, even if
   you've only swapped one tourist for another.
-- Leaving the editor by a tab or a link is the same as Cancel. If two tabs edit one day, the later
-  Save stands.
+- Leaving the editor by a tab or a link is the same as Cancel.
+- If you've changed only the title or names, Save changes just those, and keeps whatever else
+  another tab has saved meanwhile. If your names and its names clash, nothing is saved, and the
+  editor shows both with the reason. For any other edit, the later Save stands.
+- If another tab has added or removed tourists, Save asks first, even for a new title. A yes puts
+  your whole draft in place of the day, as a change of tourists.
 - **Copy link** gives a link with the day and its par's win, in at most 2,000 characters after the
   page's address. Opening it adds the day, or else opens your oldest with that title, tourists and
   windows. It's then taken out of the address, so a reload doesn't open it again.

@@ -102,3 +102,41 @@ pub fn Design.plays_like(self, other: Design) -> Bool {
 }
 
 fn errand_of(tourist: Tourist) -> (Int, List<Stamp>) { (tourist.arrives, tourist.wants) }
+
+// What saving this makes of a day that was `start` when the editing began, and is now `present`.
+// It can break the limits, if a new name clashes with one that was saved in between.
+pub fn Design.saved_over(self, start: Design, present: Design) -> Design {
+  spec is_only_renamed = @has_rules_of(start)
+    and present.level.tourists.size == start.level.tourists.size
+  claim if not is_only_renamed { result == self }
+
+  // Nothing that was saved in between is lost, except a title or a name that was changed here too.
+  claim if is_only_renamed {
+    result.has_rules_of(present)
+      and result.title == (if @title == start.title { present.title } else { @title })
+      and every i, tourist in result.level.tourists {
+        typed = @level.tourists[i].name
+        is_kept = typed == start.level.tourists[i].name
+        tourist.name == if is_kept { present.level.tourists[i].name } else { typed }
+      }
+  }
+
+  if not @plays_like(start) or present.level.tourists.size != @level.tourists.size { return self }
+  var merged = copy present
+  if @title != start.title { merged.title = @title }
+  for i, tourist in @level.tourists {
+    if tourist.name != start.level.tourists[i].name { merged.level.tourists[i].name = tourist.name }
+  }
+
+  merged
+}
+
+// They have the same arrivals, stamps and windows.
+spec fn Design.has_rules_of(self, other: Design) -> Bool {
+  @level.windows == other.level.windows
+    and @level.tourists.size == other.level.tourists.size
+    and every i, tourist in @level.tourists {
+      tourist.arrives == other.level.tourists[i].arrives
+        and tourist.wants == other.level.tourists[i].wants
+    }
+}

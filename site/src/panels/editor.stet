@@ -27,7 +27,12 @@ pub view Editor(job: Job) {
     made = @draft.design() else return
     some(:mine(id, _)) = @base.target else return session.add_day(made)
     if @draft.has_same_tourists() and @base.target == job.target {
-      session.revise_day(id, made, false)
+      merged = made.saved_over(@base.start, job.start)
+      if merged.is_within_limits() { return session.revise_day(id, merged, false) }
+
+      // A name clashes with another tab's. The form now shows both, with the reason.
+      @base = job
+      @draft = Draft(merged)
     } else if await dialog.confirm(
       "Change who's in the tour group?",
       detail: "Adding or removing a tourist clears this day's recordings, Undo and wins.",
