@@ -1,4 +1,5 @@
 import test_tabs { BrowserTab, css }
+import ../game/days { Day }
 import ../game/design { Design }
 import ../player {
   click_through, open_day, open_game, open_with_days, see_ada_off, settle, text_of,
@@ -114,4 +115,50 @@ test "the longest names keep clear of each other, and fit a phone" {
   for i in 1..8 { expect not names[i].overlaps(names[i - 1]) }
   tab.resize(360, 740)
   expect not tab.overflows_horizontally(css("html, .pad button"))
+}
+
+// Runs these errands, and then looks at one second as No. 1.
+fn advice_to_first(day: Day, labels: [Str], second: Int) -> Text {
+  tab = open_game()
+  open_day(tab, day)
+  click_through(tab, labels)
+  tab.click("Play as No. 1")
+  tab.type("Time", "{second}")
+  text_of(tab, ".advice")
+}
+
+test "as another self takes my papers, the advice doesn't say that there's no time" {
+  errands = [
+    "Go to Ada",
+    "Queue at Photo",
+    "Queue at Passport",
+    "End this minute",
+    "Pass papers with No. 1",
+    "Go to Ada",
+  ]
+  expect advice_to_first(:monday, errands, 28) == "No. 2 takes Ada's papers from you at 0:28."
+}
+
+test "as another self takes my papers, the advice doesn't send me to get them stamped" {
+  errands = [
+    "Go to Ada",
+    "Queue at Photo",
+    "End this minute",
+    "Pass papers with No. 1",
+    "Queue at Passport",
+    "Go to Ada",
+  ]
+  expect advice_to_first(:monday, errands, 18) == "No. 2 takes Ada's papers from you at 0:18."
+}
+
+test "as another self brings me papers, the advice is about those, and not its next" {
+  errands = [
+    "Queue at Health",
+    "End this minute",
+    "Go to Greta",
+    "Pass papers with No. 1",
+    "Go to Hiro",
+  ]
+  expect advice_to_first(:wednesday, errands, 8)
+    == "Click the Photo window to get Greta's papers stamped."
 }
