@@ -106,8 +106,8 @@ fn errand_of(tourist: Tourist) -> (Int, List<Stamp>) { (tourist.arrives, tourist
 // What saving this makes of a day that was `start` when the editing began, and is now `present`.
 // It can break the limits, if a new name clashes with one that was saved in between.
 pub fn Design.saved_over(self, start: Design, present: Design) -> Design {
-  spec is_only_renamed = @has_rules_of(start)
-    and present.level.tourists.size == start.level.tourists.size
+  spec is_only_renamed =
+    @has_rules_of(start) and present.level.tourists.size == start.level.tourists.size
   claim if not is_only_renamed { result == self }
 
   // Nothing that was saved in between is lost, except a title or a name that was changed here too.
