@@ -1,3 +1,4 @@
+import random
 import ./days { Day }
 import ./game { blank_tapes }
 import ./solutions { script }
@@ -207,4 +208,99 @@ test "at any second after any move of a solution, what the prompt suggests can b
   }
 
   expect suggestions > 100
+}
+
+// The game once this click's errand is over, unless it's refused.
+fn clicked(take game: Game, errand: Errand) -> Game? {
+  game.send(errand) catch _ { return none }
+  game
+}
+
+fn does_what_it_says(game: Game, errand: Errand, tourist: Int?) -> Bool {
+  text = prompt(game)
+  after = clicked(game, errand) else return false
+  (was, now) = (after.replay.frames[after.cue() - 1], after.replay.frames[after.cue()])
+  deed = after.tapes[game.you].actions.last() else return false
+  if text.ends_with("Click that self to take the papers.") {
+    return errand is :meet(who)
+      and deed is :pass(_, from, _)
+      and from == :me(who)
+      and after.replay.flags().size < game.replay.flags().size
+  }
+
+  named = tourist else return false
+  match errand {
+    :queue(window) => now.papers[named].holder == :me(game.you)
+      and now.papers[named].stamps == was.papers[named].stamps + [window]
+    :visit(_) => deed == :pass(named, :me(game.you), :owner) and now.is_aboard(game.level, named)
+    :meet(who) => deed == :pass(named, :me(who), :me(game.you))
+      and after.replay.flags().is_empty()
+      and now.papers[named].stamps == game.replay.frames[minute].papers[named].stamps
+  }
+}
+
+// Checks the prompt's words against what each click then does, and what the recordings do if
+// there's none.
+fn expect_true_advice(game: Game) {
+  (text, you, frames) = (prompt(game), game.you, game.replay.frames)
+  tourist = game.level.tourists.find_where(
+    one => text.contains("{one.name}'s") or text.contains(" {one.name} to ")
+  )
+  for errand in suggested(game) { expect does_what_it_says(game, errand, tourist) }
+
+  free = game.replay.next_free(you, game.cue()) else minute
+  if text.starts_with("Your hands are free") {
+    expect frames[min(free + 1, minute)].carried_by(you) is none
+  }
+
+  if text.starts_with("There's no time") or text.starts_with("You're too late") {
+    held = frames[minute].carried_by(you)
+    expect held is not none and (tourist is none or tourist == held)
+  }
+
+  for who in game.cast() {
+    if not text.starts_with(words.number(who)) { continue }
+    papers = frames.map(frame => frame.papers[tourist else panic("it names them")])
+    if text.contains("is left holding") { expect papers[minute].holder == :me(who) }
+    if text.contains("can't catch it") { expect clicked(game, :meet(who)) is none }
+    for second in 0..minute {
+      if not text.ends_with("at {words.time(second)}.") { continue }
+      (from, to) = if text.contains("from you") { (you, who) } else { (who, you) }
+      passes = game.tapes.map(tape => tape.at(second))
+      expect second >= free and passes.has(:pass(tourist else -1, :me(from), :me(to)))
+    }
+  }
+}
+
+// Three selves run errands in any order, and pass papers often. Few of those that raise a flag are
+// kept, since a flag hides the other advice.
+fn play_at_random(edit game: Game, edit dice: random.Rng) {
+  var tried = Game.on(game.day, game.level, game.tapes, dice.below(3))
+  if dice.below(4) == 0 { tried.seek(tried.cue() + dice.below(20)) }
+  errand: Errand = match dice.below(3) {
+    0 => :visit(dice.below(game.level.tourists.size))
+    1 => :queue(Stamp.all[dice.below(6)])
+    else => :meet((tried.you + 1 + dice.below(2)) % 3)
+  }
+
+  tried.send(errand) catch _ { return }
+  if tried.replay.flags().size <= game.replay.flags().size or dice.below(30) == 0 { game = tried }
+}
+
+test "in any game, as any self and at any second, the advice is true and its clicks do what it says" {
+  set_time_limit(120s)
+  seed = each(0..28)
+  var dice = random.new(seed), game = Game(Day.all[seed % 7], blank_tapes(), 0)
+  for _ in 0..40 {
+    before = copy game.tapes
+    play_at_random(edit game, edit dice)
+    if game.tapes == before { continue }
+    for you in 0..3 {
+      var paused = Game.on(game.day, game.level, game.tapes, you)
+      for second in game.tapes[you].actions.size..=minute {
+        paused.seek(second)
+        expect_true_advice(paused)
+      }
+    }
+  }
 }
