@@ -4,6 +4,7 @@ import ../rules/level { minute }
 import ../rules/papers { Stamp }
 import ../rules/replay { Flag, Replay }
 import ../rules/station { Station }
+import ../rules/tape { Action }
 import ./game { Game, max_selves }
 import ./words
 
@@ -18,15 +19,15 @@ pub fn forecast(game: Game, errand: Errand) -> Forecast {
   if is_recording_over(game) { text.add(" That replaces the rest of your minute.") }
 
   known = game.replay.flags()
-  fresh = flags_after(game, outing).first_where(flag => not known.has(flag))
+  fresh = replay_after(game, outing).flags().first_where(flag => not known.has(flag))
   if fresh is some(flag) { text.add(" But then {words.flag(game.level, flag)}") }
   Forecast { text, is_trouble: fresh is not none, outing }
 }
 
-fn flags_after(game: Game, outing: Outing) -> List<Flag> {
+fn replay_after(game: Game, outing: Outing) -> Replay {
   var tapes = copy game.tapes
   tapes[game.you] = outing.tape
-  Replay(game.level, tapes).flags()
+  Replay(game.level, tapes)
 }
 
 fn is_recording_over(game: Game) -> Bool { game.cue() < game.tapes[game.you].actions.size }
@@ -49,7 +50,13 @@ pub fn prompt(game: Game) -> Text {
     return "You're looking at your own past. A new errand replaces all that you did from here on."
   }
 
-  if when_free(game).carried_by(game.you) is some(tourist) { return with_papers(game, tourist) }
+  // Another self may bring or take papers in the very second that your next errand would start.
+  station = when_free(game)
+  if game.replay.frames[min(station.now + 1, minute)].carried_by(game.you) is some(tourist) {
+    return with_papers(game, tourist)
+  }
+
+  if station.carried_by(game.you) is not none and next_handover(game) is some(news) { return news }
 
   with_free_hands(game)
 }
@@ -61,14 +68,11 @@ fn is_mended_by_taking_papers(game: Game, flag: Flag) -> Bool {
     return false
   }
 
-  outing = errands.plan(game.level, game.tapes, game.you, game.cue(), :meet(flag.who)) catch _ {
-    return false
-  }
-
+  outing = if_clicked(game, :meet(flag.who)) else return false
   known = game.replay.flags()
   outing.deed is :pass(_, from, _)
     and from == :me(flag.who)
-    and flags_after(game, outing).all(left => left != flag and known.has(left))
+    and replay_after(game, outing).flags().all(left => left != flag and known.has(left))
 }
 
 // The station as your next errand would find it, once any walk or turn is over.
@@ -76,9 +80,31 @@ fn when_free(game: Game) -> read Station {
   game.replay.frames[game.replay.next_free(game.you, game.cue()) else minute]
 }
 
-fn can_do(game: Game, errand: Errand) -> Bool {
-  _ = errands.plan(game.level, game.tapes, game.you, game.cue(), errand) catch _ { return false }
-  true
+// What a click would record, unless it would be refused.
+fn if_clicked(game: Game, errand: Errand) -> Outing? {
+  errands.plan(game.level, game.tapes, game.you, game.cue(), errand) catch _ { return none }
+}
+
+// What a click does depends on who has which papers by then, so it isn't enough that it's allowed.
+fn would_do(game: Game, errand: Errand, deed: Action) -> Bool {
+  if_clicked(game, errand)?.deed == deed
+}
+
+// Tells of the next handover that another self has recorded with you.
+fn next_handover(game: Game) -> Text? {
+  for second in when_free(game).now..minute {
+    for who, tape in game.tapes {
+      :pass(tourist, from, to) = tape.at(second) else continue
+      (other, papers) = (words.number(who), words.papers(game.level, tourist))
+      if from == :me(game.you) {
+        return "{other} takes {papers} from you at {words.time(second)}."
+      }
+
+      if to == :me(game.you) { return "{other} hands you {papers} at {words.time(second)}." }
+    }
+  }
+
+  none
 }
 
 fn farewell(game: Game) -> Text {
@@ -92,17 +118,20 @@ fn with_papers(game: Game, tourist: Int) -> Text {
   papers = when_free(game).papers[tourist]
   next = owner.wants.filter(stamp => papers.are_ready_for(stamp))
   if next.is_empty() {
-    if not can_do(game, :visit(tourist)) {
-      return "There's no time to hand the papers back. Undo, and leave {owner.name} to your next self."
+    if not would_do(game, :visit(tourist), :pass(tourist, :me(game.you), :owner)) {
+      return next_handover(game)
+        else "There's no time to hand the papers back. Undo, and leave {owner.name} to your next self."
     }
 
     return "That's every stamp. Click {owner.name} to hand the papers back."
   }
 
   open = next.filter(window => arrival(game, window) <= game.level.hours(window).last_entry)
-  in_time = open.filter(window => can_do(game, :queue(window)))
+  in_time = open.filter(window => would_do(game, :queue(window), :step_up(window, tourist)))
   if not in_time.is_empty() {
     "Click the {in_time.map(window => window.title).join(" or ")} window to get {words.papers(game.level, tourist)} stamped."
+  } else if next_handover(game) is some(news) {
+    news
   } else if open.is_empty() {
     "You're too late to join the {next[0].title} line. These papers need a self who holds a place in it."
   } else {
@@ -122,12 +151,7 @@ fn with_free_hands(game: Game) -> Text {
   } else if game.tapes[game.you].is_blank() {
     "You're {words.number(game.you)} now. Click a tourist or a window, or an earlier self to pass papers."
   } else if stranded(game) is some((tourist, who)) {
-    trouble = "{words.number(who)} is left holding {words.papers(game.level, tourist)}"
-    if can_do(game, :meet(who)) {
-      "{trouble}. Click that self to take them once it's done."
-    } else {
-      "{trouble}, and you can't catch it in time."
-    }
+    about_stranded(game, tourist, who)
   } else if game.day is :week(:monday)
       and game.selves_used() == 1
       and game.replay.frames[minute].count_aboard(game.level) == 1 {
@@ -146,6 +170,23 @@ fn stranded(game: Game) -> (Int, Int)? {
   }
 
   none
+}
+
+fn about_stranded(game: Game, tourist: Int, who: Int) -> Text {
+  trouble = "{words.number(who)} is left holding {words.papers(game.level, tourist)}"
+  if if_clicked(game, :meet(who)) is some(outing) {
+    // It isn't done with them if taking them would raise a flag, or cost them a stamp.
+    after = replay_after(game, outing)
+    if outing.deed == :pass(tourist, :me(who), :me(game.you))
+        and after.flags().is_empty()
+        and after.frames[minute].count_stamps() == game.replay.frames[minute].count_stamps() {
+      return "{trouble}. Click that self to take them once it's done."
+    }
+  } else if next_handover(game) is none {
+    return "{trouble}, and you can't catch it in time."
+  }
+
+  "{trouble} when the train leaves."
 }
 
 // The owner of the papers that you're carrying, or else the first tourist who is left on the
