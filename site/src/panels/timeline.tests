@@ -1,4 +1,4 @@
-import test_tabs { BrowserTab, css }
+import test_tabs { BrowserTab, css, open_blank_tab }
 import ../player { click_through, lane_of, open_day, open_game, see_ada_off, text_of }
 
 with test_tabs
@@ -147,4 +147,41 @@ test "papers meant for a removed self don't go to the one who gets its number, a
   tab.click("Undo")
   handover = "0:07–0:08: pass Greta's papers from No. 3 to No. 1"
   expect lane_of(tab, 1).has(handover) and lane_of(tab, 3).last() == handover
+}
+
+// Ada has been seen off on a phone, so the clock is at 0:31.
+fn open_phone() -> BrowserTab {
+  tab = open_blank_tab()
+  tab.add_touch_screen()
+  tab.resize(390, 700)
+  tab.store(:local, "sound", "false")
+  tab.visit("/")
+  tab.set_frame_rate(4)
+  tab.click("Get in line")
+  see_ada_off(tab)
+  tab.scroll_by(css(".pad"), 0.0, 400.0)
+  tab
+}
+
+// How far along the timeline a second is.
+fn across(tab: BrowserTab, second: Int) -> F64 {
+  tab.bounding_box("Time").width * F64(second) / F64(minute)
+}
+
+test "a swipe that scrolls the page leaves the clock alone, and a tap or a sideways drag moves it" {
+  set_time_limit(120s)
+  tab = open_phone()
+  top = tab.bounding_box("Time").y
+  tab.finger_down("Time", across(tab, 13), 30.0)
+  tab.finger_move("Time", across(tab, 13), -70.0)
+  tab.finger_up()
+  expect tab.bounding_box("Time").y < top
+  expect text_of(tab, ".time") == "0:31" and tab.value("Time") == "31"
+  tab.tap("Time")
+  expect text_of(tab, ".time") == "0:30"
+  tab.finger_down("Time", across(tab, 13), 30.0)
+  tab.finger_move("Time", across(tab, 40), 30.0)
+  expect text_of(tab, ".time") == "0:40"
+  tab.finger_up()
+  expect text_of(tab, ".time") == "0:40"
 }
