@@ -185,3 +185,47 @@ test "a swipe that scrolls the page leaves the clock alone, and a tap or a sidew
   tab.finger_up()
   expect text_of(tab, ".time") == "0:40"
 }
+
+test "a finger in any direction scrolls the page or moves the clock, and never does both" {
+  set_time_limit(120s)
+  tab = open_phone()
+
+  // A finger often slips a little before it sets off.
+  slip = each(0.0, 12.0)
+  var scrolls = 0
+  for (dx, dy) in [(0, -9), (0, 9), (4, -8), (6, -7), (7, -7), (8, -6), (-7, 7), (9, 0), (-9, 2)] {
+    tab.type("Time", "5")
+    (box, x) = (tab.bounding_box("Time"), across(tab, 30))
+    tab.finger_down("Time", x, 30.0)
+    tab.finger_move("Time", x + slip, 30.0)
+    tab.finger_move("Time", x + F64(dx * 10), 30.0 + F64(dy * 10))
+    tab.finger_up()
+    moved = box.y - tab.bounding_box("Time").y
+    under_finger = ((x + F64(dx * 10)) * F64(minute) / box.width).round().to_int_clamped(0, minute)
+    second = if moved == 0.0 { under_finger } else { 5 }
+    expect text_of(tab, ".time") == words.time(second)
+
+    // The keys go on from the clock, and not from where the finger was.
+    tab.press_in("Time", "right")
+    expect text_of(tab, ".time") == words.time(second + 1)
+    if moved != 0.0 {
+      scrolls += 1
+      tab.scroll_by(css(".timeline"), 0.0, -moved)
+    }
+  }
+
+  expect 3 <= scrolls <= 7
+}
+
+test "a swipe doesn't stop a clock that's running, and the mouse still moves it at a press" {
+  set_time_limit(120s)
+  tab = open_phone()
+  tab.click("Run")
+  tab.finger_down("Time", across(tab, 13), 30.0)
+  tab.finger_move("Time", across(tab, 13), -70.0)
+  tab.finger_up()
+  expect tab.is_visible("Pause")
+  tab.point_at("Time", across(tab, 20), 30.0)
+  tab.pointer_down()
+  expect text_of(tab, ".time") == "0:20" and tab.is_visible("Run")
+}
