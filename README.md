@@ -18,7 +18,8 @@ It's written in Stet, whose pages are experimental. It has only been tried in Ch
 - **Queue with empty hands** to hold a place. A later self can bring the papers before your turn.
 - The clock waits while you think. **End this minute** brings you back as a new self, up to eight.
 - **Drag along the timeline** to wait or to go back, and click a number there to take over that
-  self. The scissors beside a flag cut a recording short.
+  self. The scissors beside a flag cut a recording short. On a touch screen, a tap or a sideways
+  drag moves the clock, and a swipe that scrolls the page leaves it alone.
 - **Erase** wipes your recording, and nobody's number changes. **Remove** takes you out altogether.
 - **Undo** takes back any change to a recording, a removal or the end of a minute, and **Redo** puts
   it back.

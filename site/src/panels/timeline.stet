@@ -33,18 +33,55 @@ pub view Timeline(play: Game) {
           if who == play.you { <Proposal/> }
         </div>
       }
-      <input
-        type="range"
-        aria-label="Time"
-        aria-valuetext={words.time(play.second())}
-        min="0"
-        max={minute}
-        value={play.second()}
-        on.input={session.seek(value)}
-      />
+      <Slider second={play.second()}/>
       <div class="playhead" style.left="{percent(play.clock)}%"></div>
     </div>
   </section>
+}
+
+// By the time that a finger has gone this many pixels, the browser has decided whether to scroll.
+const scroll_slop = 16.0
+
+// A finger that may yet scroll the page: where it landed, and the second that's under it.
+type Touch { x: F64, y: F64, second: Int? = none }
+
+// The browser moves a slider as soon as it's touched, so the clock waits for a tap or a drag.
+view Slider(second: Int) {
+  var touch: Touch? = none
+
+  // A new key replaces the slider, which a swipe leaves at the wrong second.
+  var swipes = 0
+
+  fn accept_touch() {
+    if @touch?.second is some(touched) { session.seek(touched) }
+    @touch = none
+  }
+
+  <input
+    type="range"
+    key={@swipes}
+    aria-label="Time"
+    aria-valuetext={words.time(second)}
+    min="0"
+    max={minute}
+    value={second}
+    on.input={if edit @touch is some(touch) { touch.second = value } else { session.seek(value) }}
+    on.pointerdown={
+      if event.touch or event.pen { @touch = Touch { x: event.client_x, y: event.client_y } }
+    }
+    on.pointermove={
+      if @touch is some(touch)
+          and (event.client_x - touch.x).abs()
+            > max(scroll_slop, (event.client_y - touch.y).abs()) {
+        accept_touch()
+      }
+    }
+    on.pointerup={accept_touch()}
+    on.pointercancel={
+      @touch = none
+      @swipes += 1
+    }
+  />
 }
 
 // The lanes alone, for a minute that can't be changed.

@@ -159,7 +159,7 @@ fn open_phone() -> BrowserTab {
   tab.set_frame_rate(4)
   tab.click("Get in line")
   see_ada_off(tab)
-  tab.scroll_by(css(".pad"), 0.0, 400.0)
+  tab.scroll_by(css(".pad"), 0.0, 460.0)
   tab
 }
 
@@ -217,7 +217,7 @@ test "a finger in any direction scrolls the page or moves the clock, and never d
   expect 3 <= scrolls <= 7
 }
 
-test "a swipe doesn't stop a clock that's running, and the mouse still moves it at a press" {
+test "a swipe doesn't stop a clock that's running, and the mouse still moves it at once" {
   set_time_limit(120s)
   tab = open_phone()
   tab.click("Run")
@@ -228,4 +228,8 @@ test "a swipe doesn't stop a clock that's running, and the mouse still moves it 
   tab.point_at("Time", across(tab, 20), 30.0)
   tab.pointer_down()
   expect text_of(tab, ".time") == "0:20" and tab.is_visible("Run")
+  for second in [21, 45] {
+    tab.point_at("Time", across(tab, second), 30.0)
+    expect text_of(tab, ".time") == words.time(second)
+  }
 }
