@@ -204,16 +204,22 @@ that their numbers of tourists, arrivals, turns and hours are in range, and that
 a stamp and all that it depends on. Titles, names and initials are checked at every save and load,
 by a check that's only tested. The station's rules above are proved for any tourists and windows.
 It's proved that Delete waits for a yes, and that Save does too once the editor has noticed a change
-of tourists. Noticing that, and the rest of the editor, are only tested.
+of tourists. It's proved that the design which a new title or name makes has the day's present
+arrivals, stamps and windows, and every other name as it stands, while any other edit replaces the
+design whole. That the editor hands it the present design, that the wins then stay, noticing a
+change of tourists, and the rest of the editor, are only tested.
 
 That the game never crashes or hangs is only tested. Saved recordings are checked against their day
 as they're loaded. If they don't fit, the day starts afresh, and they're saved over. That the game's
-own saves always fit is only tested.
+own saves always fit is only tested. So is that damage within one day costs no other, for which each
+value and name in a day's part of a save is spoiled in turn.
 
 The rest is only tested: turning a click into actions, the clock's speed, which self you come back
-as, and the advice. Generated clicks compare Undo, Redo and two tabs' saves with simple models. A
-page test wins each of the week's days at par by clicking. That par is the best solution that was
-found, and isn't known to be the least. Tests check when each sound is due, but not how it sounds.
+as, touch, and the advice. In generated games, each tourist, window or self that the advice names is
+clicked, at every second. Generated clicks compare Undo, Redo and two tabs' saves with simple
+models, with the storage full too. A page test wins each of the week's days at par by clicking. That
+par is the best solution that was found, and isn't known to be the least. Tests check when each
+sound is due, but not how it sounds.
 
 ## The code
 
@@ -224,7 +230,8 @@ It's all in site/src.
   wording. It also has your own days, with their limits, the editor's draft and the links. Like
   rules/, it has no vars or views.
 - scene/ draws the hall in SVG, and makes its sounds.
-- panels/ has the rest of the page, and session.stet has the state that they share.
+- panels/ has the rest of the page, and session.stet has the state that they share. unsaved.stet
+  looks after what there was no room to save.
 
 The page uses Stet's look, icons, tabs, dialog, toasts, tooltips and shortcuts. It leaves out
 extra/undo, since a save has to list the nearest steps and that package doesn't give them out. It
