@@ -30,9 +30,10 @@ The **?** button lists the keys, and **Show me** plays a solution. When a place-
 for papers that can't be stamped, the advice says to take them back, if that would clear the flag
 and raise no other.
 
-The advice names a tourist, a window or a self only if a click there would do what it says. It
-counts papers that another self brings or takes in the second when your next errand would start. If
-a handover is why it has no click to offer, it says who takes or brings which papers, and when.
+The advice tells you to click a particular tourist, window or self only if that click would do what
+it says. It counts papers that another self brings or takes in the second when your next errand
+would start. If a handover leaves it no click to offer for your papers, it says who takes or brings
+them, and when.
 
 ## Removing a self
 
