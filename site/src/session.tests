@@ -420,3 +420,30 @@ test "if my days are spoiled, the week is as it was" {
   player.open_day(tab, :monday)
   expect text_of(tab, ".fate") == "Aboard by 0:31 | Needs you" and use_up(tab, "Undo") == 4
 }
+
+test "a reload goes back to the day or the list that was open, and never to the editor" {
+  set_time_limit(120s)
+  tab = open_game()
+  player.make_small_day(tab)
+  tab.reload()
+  expect text_of(tab, ".briefing bdi") == "My day"
+  tab.click("All my days")
+  tab.reload()
+  expect text_of(tab, ".my-days h2") == "My days 1 of 20"
+  player.open_day(tab, :friday)
+  tab.click("Remix")
+  tab.reload()
+  expect text_of(tab, ".dateline") == "Friday · par 3 selves"
+  player.open_my_days(tab)
+  expect text_of(tab, ".my-days h2") == "My days 1 of 20"
+}
+
+test "the week is saved in just this text" {
+  tab = open_game()
+  click_through(tab, ["Go to Ada"])
+  expect tab.stored(:local, "progress")
+    == `{"today":"monday","records":[{"day":"monday","tapes":[`
+      + `{"actions":[{"walk":{"tourist":0}},"wait","wait",{"pass":[0,"owner",{"me":0}]}]}`
+      + `,{"actions":[]}`.repeat(7)
+      + `],"you":0}]}`
+}

@@ -59,6 +59,19 @@ test "a spoiled Tuesday starts afresh, and Monday is as it was" {
   expect text_of(tab, ".fate") == "Aboard by 0:31 | Aboard by 0:51" and tab.count(css(".lane")) == 2
 }
 
+test "a Tuesday that's renamed Monday starts afresh, and Monday keeps its win" {
+  set_time_limit(120s)
+  tab = open_game()
+  win_monday(tab)
+  open_day(tab, :tuesday)
+  click_through(tab, ["Go to Cleo"])
+  spoil(tab, "progress", `"records"`, `"day":"tuesday"`, `"day":"monday"`)
+  expect text_of(tab, ".dateline") == "Tuesday · par 2 selves" and lane_of(tab, 1) == []
+  open_day(tab, :monday)
+  expect tab.count(css("[aria-selected=true] .earned")) == 3
+  expect text_of(tab, ".fate") == "Aboard by 0:31 | Aboard by 0:51"
+}
+
 // A page reads JSON with the browser's parser, which the tests of the readers don't use.
 test "nor does a day whose id is another's, or whose JSON is odd, cost another in the page" {
   set_time_limit(120s)

@@ -7,7 +7,7 @@ import ./game/my_days { MyDays }
 import ./game/saves { Saves }
 import ./player {
   click_through, lane_of, make_small_day, open_another_tab, open_day, open_game, open_my_days,
-  open_with_days, saved_progress, standing, text_of, win_monday,
+  open_with_days, saved_progress, standing, text_of, win_monday, win_small_day,
 }
 
 with test_tabs
@@ -76,6 +76,31 @@ test "if another tab has saved in the meantime, its work is kept, and the page s
   open_my_days(tab)
   tab.click("Play My day")
   expect tab.count(css(".served.stamp-health")) == 1
+}
+
+test "a tab that can't save the week any more still saves my days, and warns until a reload" {
+  set_time_limit(120s)
+  tab = open_game()
+  make_small_day(tab)
+  open_day(tab, :monday)
+  tab.set_storage_full(true)
+  click_through(tab, ["Go to Ada"])
+  make_room(tab)
+  other = open_another_tab()
+  open_day(other, :tuesday)
+  click_through(other, ["Go to Cleo"])
+  warning = "Your changes couldn't be saved on this device, and another tab has saved since."
+  expect text_of(tab, ".overtaken").starts_with(warning)
+  open_my_days(tab)
+  tab.click("Play My day")
+  win_small_day(tab)
+  expect text_of(tab, ".overtaken").starts_with(warning)
+  tab.reload()
+  expect not says_unsaved(tab) and standing(tab) == ("par 1 self", 3)
+  open_day(tab, :monday)
+  expect lane_of(tab, 1) == []
+  open_day(tab, :tuesday)
+  expect lane_of(tab, 1).last() == "0:02–0:03: collect Cleo's papers"
 }
 
 test "turning the sound off with no room to save that is saved by the next step" {

@@ -319,3 +319,42 @@ test "a name that clashes with one that another tab has saved blocks Save, and l
   save_edit(first, ("Tourist 1: Name", "Flora"))
   expect saved_day(first) == expected
 }
+
+test "Cancel goes back to the day as it now stands, after another tab has changed its tourists" {
+  set_time_limit(120s)
+  first = open_game()
+  make_small_day(first)
+  first.click("Edit")
+  first.type("Title", "Mine")
+  second = open_another_tab()
+  add_bruno(second)
+  click_through(second, ["Clear and save", "Go to Bruno"])
+  first.click("Cancel")
+  expect text_of(first, ".briefing bdi") == "My day" and text_of(first, ".who b") == "Ada | Bruno"
+  expect lane_of(first, 1).last() == "0:03–0:04: collect Bruno's papers"
+  expect first.is_disabled("Undo")
+}
+
+test "a remix stays open when another tab deletes its day, and Cancel then goes to the list" {
+  set_time_limit(120s)
+  first = open_game()
+  make_small_day(first)
+  first.click("Remix")
+  click_through(open_another_tab(), ["All my days", "Delete My day", "Delete"])
+  expect text_of(first, ".editor h2") == "A new day"
+  first.click("Cancel")
+  expect text_of(first, ".my-days h2") == "My days 0 of 20"
+}
+
+test "one byte too many for a link blocks Save, with the reason beside the longest text" {
+  tab = open_new_day()
+  family = "👨‍👩‍👧‍👦"
+  expect family.size == 25
+  tab.type("Title", family.repeat(30))
+  tab.type("Tourist 1: Name", family.repeat(2))
+  expect not tab.is_disabled("Save")
+  tab.type("Tourist 1: Name", family.repeat(2) + "a")
+  expect tab.is_disabled("Save") and tab.count(css(".problem")) == 1
+  expect text_of(tab, "[aria-label='Title'] + .problem")
+    == "These characters take too much room for a link. Use fewer, or plainer ones."
+}

@@ -192,3 +192,13 @@ test "removing a spare self lowers a day's par at once, in Show me and in its li
   expect standing(tab) == ("par 1 self", 3) and link_of(tab) == link_to(Design.starter())
   expect standing(open_as_friend(link_of(tab))) == ("par 1 self", 0)
 }
+
+test "the small day's link is just this text" {
+  set_time_limit(120s)
+  tab = open_game()
+  make_small_day(tab)
+  win_small_day(tab)
+  expect link_of(tab)
+    == "/#day=gt-iNq9YWYRsLZxjEGR980ZNeSBkYXloUhMAABsBAAAAAhQAAAATAAAAGkBAQEBAQEBhY0NBZGEAQQBmZAAEABg8"
+      + "ZAEEABg8ZAIEABg8ZAMEABg8ZAQEABg8ZAUEABg8G2thaSQ"
+}

@@ -162,3 +162,41 @@ test "as another self brings me papers, the advice is about those, and not its n
   expect advice_to_first(:wednesday, errands, 8)
     == "Click the Photo window to get Greta's papers stamped."
 }
+
+test "the advice says when there's no time for a stamp, and what an earlier errand would replace" {
+  set_time_limit(120s)
+  tab = open_game()
+  see_ada_off(tab)
+  click_through(tab, ["Go to Bruno", "Queue at Photo", "Queue at Passport"])
+  expect text_of(tab, ".time") == "0:57"
+  expect text_of(tab, ".advice")
+    == "There's no time for another stamp. Undo, and leave Bruno to your next self."
+  tab.type("Time", "10")
+  tab.hover("Queue at Health")
+  expect text_of(tab, ".advice")
+    == "You'll get Ada's papers stamped at Health, from 0:20 to 0:24. That replaces the rest of your minute."
+}
+
+test "the advice says when the hall has no room for another self" {
+  set_time_limit(120s)
+  tab = open_game()
+  for _ in 0..7 { click_through(tab, ["Queue at Health", "End this minute"]) }
+  click_through(tab, ["Queue at Health"])
+  expect text_of(tab, ".time") == "0:36"
+  expect text_of(tab, ".advice")
+    == "The hall has no room for more of you. Click a number on the timeline to change what that self does."
+}
+
+test "a flag stops a win, though everyone is aboard, and the advice says so as the train leaves" {
+  set_time_limit(120s)
+  tab = open_game()
+  player.make_small_day(tab)
+  click_through(tab, ["Queue at Health", "End this minute", "Go to Ada", "Pass papers with No. 1"])
+  click_through(tab, ["Play as No. 1", "Remove No. 1"])
+  expect text_of(tab, ".time") == "0:09"
+  click_through(tab, ["Queue at Photo", "Go to Ada"])
+  expect text_of(tab, ".fate") == "Aboard by 0:20" and text_of(tab, ".flags li b") == "0:08"
+  expect player.standing(tab) == ("Not won yet", 0)
+  tab.click("End this minute")
+  expect text_of(tab, ".advice") == "Everyone is aboard, but a flag is still up."
+}
