@@ -15,16 +15,16 @@ import ./game/game { Game }
 import ./panels/posters { Finale, Welcome }
 import ./keys
 import ./panels/help { Help }
-import ./scene/soundtrack
 import ./panels/pad { Pad }
+import ./saving
 import ./session
 
 with Copier = BrowserCopier {}
 
 // Neither of these can be undone, so each is asked about first.
-claim before session.delete_day(_) { dialog.confirm returned true }
+claim before saving.delete_day(_) { dialog.confirm returned true }
 
-claim before session.revise_day(_, _, is_new_group) {
+claim before saving.revise_day(_, _, is_new_group) {
   not is_new_group or dialog.confirm returned true
 }
 
@@ -47,7 +47,7 @@ view Page() {
         if not session.has_begun {
           <Welcome/>
         } else if session.screen is :list {
-          <DayList mine={session.saves.mine}/>
+          <DayList mine={saving.saves.mine}/>
         } else if session.screen is :editor(job) {
           <Editor job={job}/>
         } else if session.play.phase is :won {
@@ -57,7 +57,7 @@ view Page() {
         }
       </tabs.Panel>
     </main>
-    if session.is_overtaken {
+    if saving.is_overtaken {
       <p class="overtaken alert warning" role="alert">
         "Your changes couldn't be saved on this device, and another tab has saved since. "
         "This tab can't save over that. Reload to drop them, and carry on from the other's work."
@@ -90,9 +90,9 @@ view Tools() {
 
   <div class="tools">
     <Tool
-      label={if soundtrack.is_on { "Turn sound off" } else { "Turn sound on" }}
-      icon={if soundtrack.is_on { icons.volume_2 } else { icons.volume_x }}
-      on.click={soundtrack.toggle()}
+      label={if saving.is_sound_on { "Turn sound off" } else { "Turn sound on" }}
+      icon={if saving.is_sound_on { icons.volume_2 } else { icons.volume_x }}
+      on.click={saving.toggle_sound()}
     />
     <Tool label="How to play" icon={icons.circle_question_mark} on.click={@shows_help = true}/>
   </div>

@@ -1,7 +1,9 @@
 import random
 import test_tabs
 import test_tabs { BrowserTab, css, wait }
+import ./game/days { Day }
 import ./game/game { blank_tapes }
+import ./game/progress { Progress }
 import ./game/solutions { solution }
 import ./player {
   click_through, lane_of, open_game, open_save, saved_progress, see_ada_off, settle, text_of,

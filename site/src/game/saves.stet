@@ -12,6 +12,10 @@ pub data Saves { week: Progress = Progress {}, mine: MyDays = MyDays() }
 pub type Bookmark = week | list | mine(Int)
 Bookmark is Json
 
+pub fn Bookmark.of(day: DayKey) -> Bookmark {
+  if day is :mine(id, _) { :mine(id) } else { :week }
+}
+
 pub fn Saves.day_at(self, bookmark: Bookmark) -> DayKey? {
   match bookmark {
     :week => :week(@week.today)

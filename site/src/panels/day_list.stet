@@ -3,6 +3,7 @@ import widgets/dialog
 import ../game/design { Design }
 import ../game/my_days { MyDay, MyDays, max_days }
 import ../game/words
+import ../saving
 import ../session
 import ./week { Stars }
 
@@ -36,7 +37,7 @@ view Entry(id: Int, day: MyDay) {
       accept: "Delete",
       is_destructive: true,
     ) {
-      session.delete_day(id)
+      saving.delete_day(id)
     }
   }
 

@@ -6,6 +6,7 @@ import ../game/game { Game }
 import ../game/progress { stars }
 import ../game/solutions { solution }
 import ../game/words
+import ../saving
 import ../session
 import ./help { Solution }
 import ./sharing { CopyLink }
@@ -34,7 +35,7 @@ pub view Week() {
     view label(tab) {
       if tab is :weekday(day) {
         <span class="day">{day.title.first_bytes(3)}</span>
-        <Stars count={session.best(day).map(selves => stars(day.par, selves)) else 0}/>
+        <Stars count={saving.saves.week.best(day).map(selves => stars(day.par, selves)) else 0}/>
       } else {
         // The tab is already selected while one of my days is open, and still leads to the list.
         <span class="day mine" role="presentation" on.click={session.open_list()}>"My days"</span>

@@ -1,21 +1,12 @@
 // The station's noises, which are made of plain tones.
 import browser
-import storage
 import ../game/sounds { Sound, sounds_at }
 import ../rules/level { Level }
 import ../rules/replay { Replay }
-
-live setting = storage.slot("sound", true)
-pub live is_on = @setting.value
+import ../saving
 
 // A browser allows sound only after a click or a key press, so this is made for the first noise.
 var audio: AudioContext? = none
-
-pub fn toggle() { @setting.set(not @is_on) }
-
-pub fn save_again() {
-  if @setting.has_failed { @setting.set(@is_on) }
-}
 
 // It draws nothing, and is silent when the clock jumps or runs backward.
 pub view Soundtrack(level: Level, replay: Replay, second: Int) {
@@ -24,7 +15,7 @@ pub view Soundtrack(level: Level, replay: Replay, second: Int) {
   task follow_clock {
     restart on second
 
-    if @is_on and second == @previous + 1 {
+    if saving.is_sound_on and second == @previous + 1 {
       for sound in sounds_at(level, replay, second) { play(sound) }
     }
 
