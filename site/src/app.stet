@@ -17,6 +17,7 @@ import ./keys
 import ./panels/help { Help }
 import ./panels/pad { Pad }
 import ./saving
+import ./screens
 import ./session
 
 with Copier = BrowserCopier {}
@@ -31,7 +32,7 @@ claim before saving.revise_day(_, _, is_new_group) {
 view Page() {
   // The editor and the list can be long, and a day shouldn't open scrolled to where they were left.
   task start_at_top {
-    restart on session.screen is :day
+    restart on screens.screen is :day
 
     Window.scroll_into_view("top")
   }
@@ -44,11 +45,11 @@ view Page() {
     </header>
     <main>
       <tabs.Panel id="days" class="today">
-        if not session.has_begun {
+        if not screens.has_begun {
           <Welcome/>
-        } else if session.screen is :list {
+        } else if screens.screen is :list {
           <DayList mine={saving.saves.mine}/>
-        } else if session.screen is :editor(job) {
+        } else if screens.screen is :editor(job) {
           <Editor job={job}/>
         } else if session.play.phase is :won {
           <Finale play={session.play}/>

@@ -2,6 +2,7 @@
 import widgets/shortcuts { Command }
 import ./game/advice
 import ./rules/papers { Stamp }
+import ./screens
 import ./session
 
 pub type Order = queue(Stamp) | visit | wait | go_back | toggle_clock | end_minute | undo | redo
@@ -23,7 +24,7 @@ fn queue_command(window: Stamp) -> Command<Order> {
 var listener = shortcuts.Listener()
 
 pub fn press(event: KeyEvent) {
-  if not session.has_begun or session.screen is not :day { return }
+  if not screens.has_begun or screens.screen is not :day { return }
   order = @listener.press(event, commands) else return
 
   // Holding a key down only makes sense for moving the clock.

@@ -12,6 +12,9 @@ import ./game/my_days { MyDays }
 import ./game/progress { Progress }
 import ./game/saves { Bookmark, Saves }
 import ./game/shelf { Shelf }
+
+// The session and the screens start from what's saved, so this file has to start before them. It
+// does, as long as the page imports the session first, and this imports nothing else that has vars.
 import ./session
 
 live week =
@@ -57,7 +60,7 @@ fn hear() {
 }
 
 task save_play {
-  run while session.screen is :day
+  run while session.is_showing
   restart on session.play.day, session.play.tapes, session.play.you, session.play.history
 
   // Saving can bring news from another tab, which may replace the game and drop its steps. So the

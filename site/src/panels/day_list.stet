@@ -4,14 +4,15 @@ import ../game/design { Design }
 import ../game/my_days { MyDay, MyDays, max_days }
 import ../game/words
 import ../saving
-import ../session
+import ../editing
+import ../screens
 import ./week { Stars }
 
 pub view DayList(mine: MyDays) {
   <section class="my-days panel" tabindex="-1">
     <div class="heading">
       <h2>"My days " <small>"{mine.days.size} of {max_days}"</small></h2>
-      <button class="primary" on.click={session.start_new_day(Design.starter())}>"New day"</button>
+      <button class="primary" on.click={editing.start_new_day(Design.starter())}>"New day"</button>
     </div>
     if mine.days.is_empty() {
       <p class="empty">
@@ -51,16 +52,16 @@ view Entry(id: Int, day: MyDay) {
     </div>
     <Stars count={day.stars()}/>
     <div class="row">
-      <button class="small" aria-label="Play {@title}" on.click={session.open_my_day(id)}>
+      <button class="small" aria-label="Play {@title}" on.click={screens.open_my_day(id)}>
         "Play"
       </button>
-      <button class="small ghost" aria-label="Edit {@title}" on.click={session.start_editing(id)}>
+      <button class="small ghost" aria-label="Edit {@title}" on.click={editing.start_editing(id)}>
         "Edit"
       </button>
       <button
         class="small ghost"
         aria-label="Remix {@title}"
-        on.click={session.start_new_day(day.design)}
+        on.click={editing.start_new_day(day.design)}
       >
         "Remix"
       </button>

@@ -5,7 +5,8 @@ import ../game/design { max_tourists }
 import ../game/draft { Draft }
 import ../rules/papers { Stamp }
 import ../scene/stamp_mark { emblem }
-import ../session { Job }
+import ../editing
+import ../screens { Job }
 
 pub view Editor(job: Job) {
   // It's what the draft began from. `job` moves on from that if another tab edits the day.
@@ -25,10 +26,10 @@ pub view Editor(job: Job) {
     skip if running
 
     made = @draft.design() else return
-    some(:mine(id, _)) = @base.target else return session.add_day(made)
+    some(:mine(id, _)) = @base.target else return editing.add_day(made)
     if @draft.has_same_tourists() and @base.target == job.target {
       merged = made.saved_over(@base.start, job.start)
-      if merged.is_within_limits() { return session.revise_day(id, merged, false) }
+      if merged.is_within_limits() { return editing.revise_day(id, merged, false) }
 
       // A name clashes with another tab's. The form now shows both, with the reason.
       @base = job
@@ -40,7 +41,7 @@ pub view Editor(job: Job) {
       decline: "Keep editing",
       is_destructive: true,
     ) {
-      session.revise_day(id, made, true)
+      editing.revise_day(id, made, true)
     }
   }
 
@@ -92,7 +93,7 @@ pub view Editor(job: Job) {
       </div>
     }
     <footer>
-      <button type="button" on.click={session.cancel(job)}>"Cancel"</button>
+      <button type="button" on.click={screens.cancel(job)}>"Cancel"</button>
       <button class="primary" disabled={@draft.design() is none}>"Save"</button>
     </footer>
   </form>

@@ -6,7 +6,7 @@ import ../rules/errands { Errand }
 import ../rules/level { minute }
 import ../rules/papers { Stamp }
 import ../scene/stamp_mark { StampMark, emblem }
-import ../session
+import ../pointer
 
 pub view Pad(play: Game) {
   live station = play.replay.frames[play.second()]
@@ -48,5 +48,5 @@ pub view Pad(play: Game) {
 }
 
 view Key(errand: Errand, children: view(), ...button) {
-  <button on.click={session.click(errand, event)} ...>children()</button>
+  <button on.click={pointer.click(errand, event)} ...>children()</button>
 }

@@ -6,6 +6,7 @@ import ../game/solutions { solution }
 import ../game/tally { tally }
 import ../game/words
 import ../scene/playback { Playback }
+import ../screens
 import ../session
 import ./sharing { CopyLink }
 import ./week { Stars }
@@ -20,7 +21,7 @@ pub view Welcome() {
           "begins again, with your previous self repeating everything you did."
         </p>
       </div>
-      <button class="primary" autofocus on.click={session.begin()}>"Get in line"</button>
+      <button class="primary" autofocus on.click={screens.begin()}>"Get in line"</button>
     </div>
     <Playback level={Day.sunday.level()} tapes={solution(:sunday)} start={9.0}/>
   </section>
@@ -48,13 +49,13 @@ pub view Finale(play: Game) {
       <div class="row">
         <button on.click={session.resume()}>"Keep tinkering"</button>
         if play.day is :week(day) and day.next() is some(tomorrow) {
-          <button class="primary" autofocus on.click={session.open_day(:week(tomorrow))}>
+          <button class="primary" autofocus on.click={screens.open_day(:week(tomorrow))}>
             "On to {tomorrow.title}"
           </button>
         } else {
           if play.day is :week(_) { <p>"That's the week. Now make a day of your own."</p> }
           if session.my_day is some(day) { <CopyLink day={day}/> }
-          <button class="primary" autofocus on.click={session.open_list()}>"On to My days"</button>
+          <button class="primary" autofocus on.click={screens.open_list()}>"On to My days"</button>
         }
       </div>
     </div>

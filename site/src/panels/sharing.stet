@@ -6,7 +6,7 @@ import widgets/dialog { Dialog }
 import widgets/toasts
 import ../game/link
 import ../game/my_days { MyDay }
-import ../session
+import ../editing
 import ./help { Heading }
 
 // The clipboard is behind a port of the page's own, so that a test can have it refuse.
@@ -31,7 +31,7 @@ task open_links {
   // It leaves the address, so that a reload doesn't open it again.
   router.replace("/")
   if link.read_link(fragment) is some(sent) {
-    session.receive(sent)
+    editing.receive(sent)
   } else {
     // This stays until it's dismissed, since a link often opens in a tab that's out of sight.
     toasts.show("This link doesn't hold a day that can be won.", kind: :error, duration: 0s)

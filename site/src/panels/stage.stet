@@ -8,6 +8,7 @@ import ../rules/papers { Stamp }
 import ../scene/layout { Point, Team, hall_height }
 import ../scene/scene { Scene }
 import ../scene/soundtrack { Soundtrack }
+import ../pointer
 import ../session
 
 pub view Stage(play: Game) {
@@ -32,8 +33,8 @@ pub view Stage(play: Game) {
         <Targets play={play}/>
       </svg>
     </div>
-    <p class="advice" class.trouble={session.forecast?.is_trouble else @is_flagged} role="status">
-      {session.forecast?.text else advice.prompt(play)}
+    <p class="advice" class.trouble={pointer.forecast?.is_trouble else @is_flagged} role="status">
+      {pointer.forecast?.text else advice.prompt(play)}
     </p>
     <Soundtrack level={play.level} replay={play.replay} second={play.second()}/>
   </section>
@@ -72,7 +73,7 @@ view Targets(play: Game) {
 view Target(label: Str, errand: Errand, top: Point, width: F64, height: F64) {
   // A target that's removed gets no pointerleave or blur.
   task let_go {
-    on_exit(() => session.point_away_from(errand))
+    on_exit(() => pointer.point_away_from(errand))
     await sleep(forever)
   }
 
@@ -86,19 +87,19 @@ view Target(label: Str, errand: Errand, top: Point, width: F64, height: F64) {
     width={width}
     height={height}
     rx="12"
-    on.click={session.click(errand, event)}
+    on.click={pointer.click(errand, event)}
     on.keydown.enter={if not event.repeat { session.send(errand) }}
     on.keydown.space.prevent={if not event.repeat { session.send(errand) }}
-    on.pointerenter={session.point_at(errand)}
-    on.pointerleave={session.point_at(none)}
-    on.focus={session.point_at(errand)}
-    on.blur={session.point_at(none)}
+    on.pointerenter={pointer.point_at(errand)}
+    on.pointerleave={pointer.point_at(none)}
+    on.focus={pointer.point_at(errand)}
+    on.blur={pointer.point_at(none)}
   />
 }
 
 // The walk that the errand being pointed at would take.
 view Route(play: Game) {
-  forecast = session.forecast else return
+  forecast = pointer.forecast else return
   outing = forecast.outing else return
   from = Team(play.level, play.replay, F64(outing.starts), play.cast()).point(play.you)
   to = layout.standing_point(play.level, outing.place, play.you)

@@ -6,6 +6,7 @@ import ../game/words
 import ../rules/level { Level, minute }
 import ../rules/replay { Replay }
 import ../scene/stamp_mark { emblem }
+import ../pointer
 import ../session
 
 fn percent(seconds: F64) -> F64 { min(100.0, seconds * 100.0 / F64(minute)) }
@@ -135,7 +136,7 @@ view Lane(level: Level, replay: Replay, who: Int) {
 
 // The time that the errand being pointed at would take.
 view Proposal() {
-  forecast = session.forecast else return
+  forecast = pointer.forecast else return
   outing = forecast.outing else return
 
   <div

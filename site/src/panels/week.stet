@@ -7,6 +7,8 @@ import ../game/progress { stars }
 import ../game/solutions { solution }
 import ../game/words
 import ../saving
+import ../editing
+import ../screens
 import ../session
 import ./help { Solution }
 import ./sharing { CopyLink }
@@ -16,7 +18,7 @@ type Tab = weekday(Day) | my_days
 const all_tabs = Day.all.map(day => Tab.weekday(day)) + [:my_days]
 
 pub view Week() {
-  live selected: Tab = if session.screen is :day and session.play.day is :week(day) {
+  live selected: Tab = if screens.screen is :day and session.play.day is :week(day) {
     :weekday(day)
   } else {
     :my_days
@@ -29,7 +31,7 @@ pub view Week() {
     items={all_tabs}
     selected={@selected}
     on.select={
-      if value is :weekday(day) { session.open_day(:week(day)) } else { session.open_list() }
+      if value is :weekday(day) { screens.open_day(:week(day)) } else { screens.open_list() }
     }
   >
     view label(tab) {
@@ -38,7 +40,7 @@ pub view Week() {
         <Stars count={saving.saves.week.best(day).map(selves => stars(day.par, selves)) else 0}/>
       } else {
         // The tab is already selected while one of my days is open, and still leads to the list.
-        <span class="day mine" role="presentation" on.click={session.open_list()}>"My days"</span>
+        <span class="day mine" role="presentation" on.click={screens.open_list()}>"My days"</span>
       }
     }
   </tabs.Tabs>
@@ -86,8 +88,8 @@ pub view Briefing(play: Game) {
       <Dateline text={words.par(day.par())} design={day.design}/>
       <h2><bdi>{day.design.title}</bdi> " " <Stars count={day.stars()}/></h2>
       <div class="row">
-        <button class="small" on.click={session.open_list()}>"All my days"</button>
-        <button class="small" on.click={session.start_editing(id)}>"Edit"</button>
+        <button class="small" on.click={screens.open_list()}>"All my days"</button>
+        <button class="small" on.click={editing.start_editing(id)}>"Edit"</button>
         <CopyLink day={day} class="small"/>
       </div>
     }
@@ -120,6 +122,6 @@ pub view Briefing(play: Game) {
 view Dateline(text: Str, design: Design) {
   <div class="top">
     <p class="dateline">{text}</p>
-    <button class="small ghost" on.click={session.start_new_day(design)}>"Remix"</button>
+    <button class="small ghost" on.click={editing.start_new_day(design)}>"Remix"</button>
   </div>
 }
