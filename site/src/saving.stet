@@ -10,6 +10,7 @@ import ./game/design { Design }
 import ./game/game { Game }
 import ./game/my_days { MyDays }
 import ./game/progress { Progress }
+import ./game/salvage
 import ./game/saves { Bookmark, Saves }
 import ./game/shelf { Shelf }
 
@@ -18,10 +19,10 @@ import ./game/shelf { Shelf }
 import ./session
 
 live week =
-  storage.slot("progress", Progress {}, from_text: Progress.from_save, on.outside_change: hear())
+  storage.slot("progress", Progress {}, from_text: salvage.read_week, on.outside_change: hear())
 
 live mine =
-  storage.slot("my_days", MyDays(), from_text: MyDays.from_save, on.outside_change: hear())
+  storage.slot("my_days", MyDays(), from_text: salvage.read_my_days, on.outside_change: hear())
 
 live bookmark = storage.slot("bookmark", Bookmark.week, shows_notice: false)
 live sound = storage.slot("sound", true)

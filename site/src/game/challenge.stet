@@ -3,7 +3,7 @@ import ../rules/level { Level }
 import ../rules/replay { Replay }
 import ../rules/tape { Action, Tape }
 import ./design { Design }
-import ./progress { fits_day }
+import ./recordings { fits_day }
 
 pub type Challenge { pub readonly design: Design, pub readonly win: List<Tape> }
   claim @design.is_within_limits() and is_win(@design.level, @win)

@@ -1,10 +1,10 @@
 // The days that you've made or been sent, with their recordings and their wins.
-import json { Json, RawJson }
+import json { Json }
 import ../rules/tape { Tape }
 import ./challenge { Challenge, is_win }
 import ./design { Design }
 import ./game { blank_tapes, selves_in }
-import ./progress { TeamSize, stars }
+import ./score { TeamSize, stars }
 
 pub const max_days = 20
 
@@ -23,9 +23,7 @@ MyDay is Json
 
 pub fn MyDay.par(self) -> Int? { @win.map(tapes => selves_in(tapes)) }
 
-pub fn MyDay.stars(self) -> Int {
-  if @par() is some(par) and @best is some(best) { stars(par, best) } else { 0 }
-}
+pub fn MyDay.stars(self) -> Int { stars(@par(), @best) }
 
 // What the day's link holds.
 pub fn MyDay.challenge(self) -> Challenge? {
@@ -228,7 +226,7 @@ fn MyDay.count_afresh(edit self) {
   @count_own_tapes()
 }
 
-data Saved { days: Map<Int, MyDay>, next_id: Int }
+pub data Saved { days: Map<Int, MyDay>, next_id: Int }
 
 pub MyDays is Json
 
@@ -257,26 +255,4 @@ fn mended(take day: MyDay) -> MyDay {
 
   if not (day.has_true_win() and is_best_in_reach) { day.count_afresh() }
   day
-}
-
-// A save whose days are still to be read.
-data Parts is Json { days: List<RawJson>, next_id: Int }
-
-// If the whole can't be read, each day is read by itself, so a spoiled one doesn't cost the others.
-pub fn MyDays.from_save(text: Str) -> MyDays? {
-  if json.try_decode<MyDays>(text) is some(whole) { return whole }
-  parts = try json.try_decode<Parts>(text)
-  var saved = Saved { days: Map(), next_id: parts.next_id }
-  for part in parts.days {
-    (id, day) = json.try_decode<(Int, MyDay)>(part.text()) else continue
-    if not saved.days.has(id) {
-      saved.days[id] = day
-    } else if saved.next_id < Int.max_value() {
-      // One of the two ids is spoiled. Nothing says which, so both days are kept.
-      saved.days[saved.next_id] = day
-      saved.next_id += 1
-    }
-  }
-
-  MyDays.from_stand_in(saved)
 }

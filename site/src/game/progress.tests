@@ -1,3 +1,4 @@
+import ../rules/tape { Action }
 import ./solutions { solution }
 
 test "the best result outlasts a worse win, and starting over" {
@@ -13,10 +14,6 @@ test "the best result outlasts a worse win, and starting over" {
   game.start_over()
   progress.note(game)
   expect progress.best(:monday) == 2 and progress.best(:tuesday) is none
-}
-
-test "stars go by par" {
-  expect [3, 4, 5, 6, 8].map(selves => stars(Day.saturday.par, selves)) == [3, 3, 2, 1, 1]
 }
 
 test "whatever was saved, the day opens" (first: Tape, second: Tape, you: Int) {

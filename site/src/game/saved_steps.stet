@@ -4,7 +4,7 @@ import json { Json }
 import ../rules/level { Level, minute }
 import ../rules/tape { Tape }
 import ./history { History, Snapshot }
-import ./progress
+import ./recordings { fits_day }
 
 // This many are saved for Undo, and as many for Redo.
 const max_saved = 20
@@ -66,9 +66,7 @@ fn unpack(steps: [Step], level: Level, present: [Tape]) -> List<Snapshot>? {
       if changed is some(tape) { tapes[who] = tape }
     }
 
-    if not (progress.fits_day(level, tapes, step.you) and 0 <= step.second <= minute) {
-      return none
-    }
+    if not (fits_day(level, tapes, step.you) and 0 <= step.second <= minute) { return none }
 
     snapshots.push(Snapshot { tapes, you: step.you, second: step.second })
   }

@@ -1,5 +1,6 @@
 import ./days { Day }
 import ./game { Game, blank_tapes, max_selves }
+import ./progress
 
 // Ada's papers have been collected, and a turn at Photo has been undone.
 fn one_each_way() -> Game {

@@ -4,7 +4,8 @@ import ../rules/tape { Tape }
 import ./days { Day, DayKey }
 import ./game { Game, blank_tapes }
 import ./my_days { MyDay, MyDays }
-import ./progress { Progress, fits_day }
+import ./progress { Progress }
+import ./recordings { fits_day }
 
 pub data Saves { week: Progress = Progress {}, mine: MyDays = MyDays() }
 

@@ -1,6 +1,7 @@
 import json { RawJson }
 import ./challenge { full_solution, recorded, see_ada_off }
 import ./design { Design }
+import ./salvage
 
 const wrong_values: List<Text> = [
   "0", "-1", "1", "2", "3", "9", "0.5", "9223372036854775807", "1e400", "null", `""`, `"wiat"`,
@@ -47,7 +48,7 @@ test "whatever is wrong within one of my days, the others are read as they were 
 
   id = each(1..=3)
   for text in spoiled(json.encode(mine), json.encode((id, mine.days[id]))) {
-    loaded = MyDays.from_save(text) else MyDays()
+    loaded = salvage.read_my_days(text) else MyDays()
     for other, day in mine.days { expect other == id or loaded.days.values().has(day) }
 
     // A day that stopped the page from loading would cost the others too.
@@ -65,7 +66,7 @@ test "whatever is wrong within one of the week's days, the others keep their rec
   week.note(Game(:wednesday, full_solution(:wednesday), 1))
   part = week.records[each(0..3)]
   for text in spoiled(json.encode(week), json.encode(part)) {
-    loaded = Progress.from_save(text) else Progress {}
+    loaded = salvage.read_week(text) else Progress {}
     _ = loaded.game(part.day)
     for other in week.records {
       if other.day == part.day { continue }
@@ -80,12 +81,12 @@ test "a spoiled name for the day that was open costs nothing" {
   var week = Progress {}
   week.note(Game(:tuesday, full_solution(:tuesday), 1))
   text = json.encode(week)
-  expect Progress.from_save(text) == week
-  expect Progress.from_save(text.replace(`"today":"tuesday"`, `"today":"tuseday"`))
+  expect salvage.read_week(text) == week
+  expect salvage.read_week(text.replace(`"today":"tuesday"`, `"today":"tuseday"`))
     == Progress { ..week, today: :monday }
 }
 
 test "a save that can't be told apart into days isn't read" {
   text = each("", "nonsense", "[]", `{"days":3,"records":3}`, `{"days":[[1,{"design":`)
-  expect MyDays.from_save(text) is none and Progress.from_save(text) is none
+  expect salvage.read_my_days(text) is none and salvage.read_week(text) is none
 }

@@ -1,7 +1,7 @@
 // The two screens that are mostly a playback: the welcome, and a day's finale.
 import ../game/days { Day }
 import ../game/game { Game }
-import ../game/progress { stars }
+import ../game/score { stars }
 import ../game/solutions { solution }
 import ../game/tally { tally }
 import ../game/words

@@ -3,7 +3,7 @@ import widgets/tabs
 import ../game/days { Day, briefing }
 import ../game/design { Design }
 import ../game/game { Game }
-import ../game/progress { stars }
+import ../game/score { stars }
 import ../game/solutions { solution }
 import ../game/words
 import ../saving
@@ -37,7 +37,7 @@ pub view Week() {
     view label(tab) {
       if tab is :weekday(day) {
         <span class="day">{day.title.first_bytes(3)}</span>
-        <Stars count={saving.saves.week.best(day).map(selves => stars(day.par, selves)) else 0}/>
+        <Stars count={stars(day.par, saving.saves.week.best(day))}/>
       } else {
         // The tab is already selected while one of my days is open, and still leads to the list.
         <span class="day mine" role="presentation" on.click={screens.open_list()}>"My days"</span>
