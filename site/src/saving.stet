@@ -68,7 +68,9 @@ task save_play {
   // steps are shelved first, and the rest works from a copy.
   play = copy session.play
   @shelf.put(play, Storage.get(:local, steps_key(play.day)))
-  save_recordings(play)
+
+  // What came from another tab isn't saved back, since that tab may have moved on by now.
+  if @saves.is_due(play) { save_recordings(play) }
   set_bookmark(Bookmark.of(play.day))
   retry_what_failed()
 
@@ -76,14 +78,11 @@ task save_play {
   save_steps()
 }
 
-// What came from another tab isn't saved back, since that tab may have moved on by now.
+// The week and my days have a slot each, so that damage to one costs the other nothing.
 fn save_recordings(play: Game) {
   match play.day {
-    :week(_) => if not @week.value.is_up_to_date(play) { @week.change(it => it.note(play)) }
-    :mine(id, group) => if @saves.my_day(play.day) is some(day)
-        and (day.tapes != play.tapes or day.you != play.you) {
-      @mine.change(it => it.note(id, group, play.tapes, play.you))
-    }
+    :week(_) => @week.change(it => it.note(play))
+    :mine(id, group) => @mine.change(it => it.note(id, group, play.tapes, play.you))
   }
 }
 

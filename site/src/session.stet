@@ -3,6 +3,7 @@ import widgets/toasts
 import ./game/days { DayKey }
 import ./game/game { Game }
 import ./game/my_days { MyDay }
+import ./game/saved_day { SavedDay }
 import ./game/words
 import ./pointer
 import ./rules/errands { Errand }
@@ -17,10 +18,11 @@ pub var play: Game = saving.open(saving.bookmarked_day() else :week(saving.saves
 // This changes less often than the game does, which is at every frame.
 live today = @play.day
 
-// The day that's being played, if it's one of your own.
+// The day that's being played, as it's saved, and all of it if it's one of your own.
+pub live saved_day: SavedDay? = saving.saves.day(@today)
 pub live my_day: MyDay? = saving.saves.my_day(@today)
 
-pub live par: Int? = if @today is :week(day) { day.par } else { @my_day?.par() }
+pub live par: Int? = @saved_day?.par
 
 pub fn open(day: DayKey) {
   pointer.point_at(none)

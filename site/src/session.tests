@@ -4,6 +4,7 @@ import test_tabs { BrowserTab, css, wait }
 import ./game/days { Day }
 import ./game/game { blank_tapes }
 import ./game/progress { Progress }
+import ./game/saves { reopened }
 import ./game/solutions { solution }
 import ./player {
   click_through, lane_of, open_game, open_save, saved_progress, see_ada_off, settle, text_of,
@@ -290,8 +291,8 @@ test "no control that's for watching changes a recording, on any day" {
   look_on(tab, has_flag, each(0..9))
   settle(tab)
   after = saved_progress(tab)
-  expect after.game(:monday).tapes == before.game(:monday).tapes
-  expect after.game(:tuesday).tapes == blank_tapes()
+  expect reopened(after, :monday).tapes == reopened(before, :monday).tapes
+  expect reopened(after, :tuesday).tapes == blank_tapes()
 }
 
 type Step = take_a_turn | end_minute | undo | redo | change_day | reload
@@ -299,8 +300,7 @@ type Step = take_a_turn | end_minute | undo | redo | change_day | reload
 const two_days = [Day.monday, :tuesday]
 
 fn turns_saved(tab: BrowserTab, day: Day) -> Int {
-  saved_progress(tab)
-    .game(day).tapes
+  reopened(saved_progress(tab), day).tapes
     .sum(tape => tape.actions.count(action => action is :step_up(_, _)))
 }
 

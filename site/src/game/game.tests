@@ -1,6 +1,7 @@
 import random
 import ./advice
 import ./progress { Progress }
+import ./saves
 import ./solutions { solution }
 
 fn monday() -> Game { Game(:monday, blank_tapes(), 0) }
@@ -309,7 +310,7 @@ test "whatever is clicked, Undo and Redo agree with plain stacks, and the game c
     expect not advice.prompt(game).is_empty()
 
     saved.note(game)
-    reopened = saved.game(:wednesday)
+    reopened = saves.reopened(saved, :wednesday)
     expect (reopened.tapes, reopened.you) == (game.tapes, game.you)
   }
 }

@@ -4,7 +4,6 @@ import json { Json }
 import ../rules/tape { Tape }
 import ./days { Day }
 import ./game { Game, blank_tapes, max_selves }
-import ./recordings { fits_day }
 import ./score { TeamSize }
 
 pub data Record { day: Day, tapes: List<Tape>, you: Int, best: TeamSize? }
@@ -20,7 +19,7 @@ pub fn Progress.has_begun(self) -> Bool {
     or @records.any(record => record.best is not none or record.tapes != blank_tapes())
 }
 
-fn Progress.record_of(self, day: Day) -> Record? {
+pub fn Progress.record_of(self, day: Day) -> Record? {
   @records.first_where(record => record.day == day)
 }
 
@@ -50,27 +49,3 @@ pub fn Progress.note(edit self, game: Game) {
   @records.retain(record => record.day != today)
   @records.push(Record { day: today, tapes: game.tapes, you: game.you, best })
 }
-
-// A record that doesn't fit its day, as after an edit by hand, gives way to a fresh start.
-pub fn Progress.game(self, day: Day) -> Game {
-  claim result.day == :week(day) and not result.can_undo() and not result.can_redo()
-  claim if @record_of(day) is some(record) and record.fits() { result.tapes == record.tapes }
-
-  if @record_of(day) is some(record) and record.fits() {
-    return Game(day, record.tapes, record.you)
-  }
-
-  Game(day, blank_tapes(), 0)
-}
-
-pub fn Progress.is_up_to_date(self, game: Game) -> Bool {
-  record = @record_of(@today) else return false
-  game.day == :week(@today) and record.tapes == game.tapes and record.you == game.you
-}
-
-// A save that has been cleared or spoiled has no tapes to offer.
-pub fn Progress.has_other_tapes(self, day: Day, tapes: [Tape]) -> Bool {
-  @record_of(day) is some(record) and record.fits() and record.tapes != tapes
-}
-
-fn Record.fits(self) -> Bool { fits_day(@day.level(), @tapes, @you) }

@@ -1,6 +1,7 @@
 import ./days { Day }
 import ./game { Game, blank_tapes, max_selves }
 import ./progress
+import ./saves { reopened }
 
 // Ada's papers have been collected, and a turn at Photo has been undone.
 fn one_each_way() -> Game {
@@ -48,7 +49,7 @@ test "whatever step was saved, taking it leaves a game that can be saved" (
   var saved = progress.Progress {}
   game.undo()
   saved.note(game)
-  expect saved.game(:friday).tapes == game.tapes
+  expect reopened(saved, :friday).tapes == game.tapes
 }
 
 test "a week of the longest recordings takes under a fifth of a browser's 5 MB, and 20 more days fit" {

@@ -2,10 +2,12 @@
 import json { Json }
 import ../rules/tape { Tape }
 import ./days { Day, DayKey }
-import ./game { Game, blank_tapes }
+import ./game { Game }
 import ./my_days { MyDay, MyDays }
 import ./progress { Progress }
 import ./recordings { fits_day }
+import ./saved_day { Played, SavedDay }
+import ./solutions
 
 pub data Saves { week: Progress = Progress {}, mine: MyDays = MyDays() }
 
@@ -44,24 +46,46 @@ pub fn Saves.my_day(self, key: DayKey) -> read MyDay? {
 
 pub fn Saves.has(self, key: DayKey) -> Bool { key is :week(_) or @my_day(key) is not none }
 
-// A record that doesn't fit its day gives way to a fresh start.
+// It's none for one of your days that has been deleted, or has other tourists now.
+pub fn Saves.day(self, key: DayKey) -> SavedDay? {
+  if key is :week(day) {
+    played = @week.record_of(day).map(record => Played { tapes: record.tapes, you: record.you })
+    return SavedDay { day: key, title: day.title, level: day.level(), par: day.par, played }
+  }
+
+  day = try @my_day(key)
+  played = Played { tapes: day.tapes, you: day.you }
+  SavedDay { day: key, title: day.design.title, level: day.design.level, par: day.par(), played }
+}
+
+// A win at par. It's apart from `day`, since one of the week's takes a while to work out.
+pub fn Saves.solution(self, key: DayKey) -> List<Tape>? {
+  if key is :week(day) { solutions.solution(day) } else { @my_day(key)?.win }
+}
+
 pub fn Saves.game(self, key: DayKey) -> Game {
   require @has(key)
   claim result.day == key and not result.can_undo() and not result.can_redo()
   claim if @my_day(key) is some(day) { result.level == day.design.level }
   claim not @has_other_tapes(key, result.tapes)
 
-  if key is :week(day) { return @week.game(day) }
-  day = @my_day(key) else panic("the day is there")
-  if fits(day) { return Game.on(key, day.design.level, day.tapes, day.you) }
-  Game.on(key, day.design.level, blank_tapes(), 0)
+  // A day opens with the recordings that are saved for it, if they fit.
+  claim if key is :week(day) and @week.record_of(day) is some(record) {
+    not fits_day(day.level(), record.tapes, record.you) or result.tapes == record.tapes
+  }
+
+  (@day(key) else panic("the day is there")).game()
 }
 
 // No tapes belong to a day that has gone.
 pub fn Saves.has_other_tapes(self, key: DayKey, tapes: [Tape]) -> Bool {
-  if key is :week(day) { return @week.has_other_tapes(day, tapes) }
-  day = @my_day(key) else return true
-  fits(day) and day.tapes != tapes
+  @day(key)?.has_other_tapes(tapes) else true
+}
+
+// Whether the game has moved on from what's saved. The week also saves which of its days is open.
+pub fn Saves.is_due(self, game: Game) -> Bool {
+  if game.day is :week(day) and day != @week.today { return true }
+  @day(game.day) is some(saved) and not saved.holds(game)
 }
 
 // The game as it stands after a change from outside, or none if its day has been deleted. Other
@@ -82,11 +106,9 @@ pub fn Saves.follow(self, game: Game) -> Game? {
 
   key = try @latest(game.day)
   if @has_other_tapes(game.day, game.tapes) { return @game(key) }
-  if @my_day(key) is some(day) and day.design.level != game.level {
-    return Game.on(key, day.design.level, game.tapes, game.you, history: game.history)
+  if @day(key) is some(saved) and saved.level != game.level {
+    return Game.on(key, saved.level, game.tapes, game.you, history: game.history)
   }
 
   game
 }
-
-fn fits(day: MyDay) -> Bool { fits_day(day.design.level, day.tapes, day.you) }

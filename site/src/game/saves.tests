@@ -1,7 +1,62 @@
 import json { RawJson }
+import ../rules/tape { Action }
 import ./challenge { full_solution, recorded, see_ada_off }
 import ./design { Design }
+import ./game { blank_tapes, max_selves }
+import ./progress { Record }
 import ./salvage
+
+pub fn reopened(week: Progress, day: Day) -> Game { Saves { week }.game(:week(day)) }
+
+test "whatever was saved, the day opens" (first: Tape, second: Tape, you: Int) {
+  tapes = [first, second] + List.filled(6, Tape {})
+  game = reopened(Progress { records: [Record { day: :friday, tapes, you, best: none }] }, :friday)
+  expect game.tapes == tapes or game.tapes == blank_tapes()
+}
+
+test "a won day comes back from its save as it was, whichever self you are" {
+  (day, you) = (each(Day.all), each(0..max_selves))
+  tapes = full_solution(day)
+  var week = Progress {}
+  week.note(Game(day, tapes, you))
+  game = reopened(json.decode<Progress>(json.encode(week)), day)
+  expect (game.tapes, game.you) == (tapes, you)
+}
+
+// Monday has two tourists.
+fn is_loaded(second: Size, action: Action) -> Bool {
+  var tapes = blank_tapes()
+  tapes[0].record(second, action)
+  week = Progress { records: [Record { day: :monday, tapes, you: 0, best: none }] }
+  reopened(week, :monday).tapes == tapes
+}
+
+test is_loaded {
+  59, :pass(1, :owner, :me(7)) => true
+  60, :pass(1, :owner, :me(7)) => false
+  0, :pass(2, :owner, :me(0))  => false
+  0, :pass(0, :owner, :me(8))  => false
+  0, :pass(0, :me(-1), :owner) => false
+  0, :walk(:tourist(2))        => false
+  0, :step_up(:photo, -1)      => false
+  0, :stray_pass(1, true)      => true
+  0, :stray_pass(2, true)      => false
+}
+
+test "a save is due when the tapes, the self or the day of the week differ from what's saved" {
+  var saves = Saves {}
+  id = saves.mine.add(Design.remix(:monday))
+  day = each(DayKey.week(:monday), :mine(id, 0))
+  saves.week.note(Game(:monday, blank_tapes(), 0))
+  var game = saves.game(day)
+  expect not saves.is_due(game)
+  if each(true, false) { game.take_over(1) } else { game.send(:visit(0)) }
+  expect saves.is_due(game)
+  saves.week.note(Game(:tuesday, blank_tapes(), 0))
+  expect saves.is_due(saves.game(day)) == (day is :week(_))
+  saves.mine.delete(id)
+  expect saves.is_due(game) == (day is :week(_))
+}
 
 const wrong_values: List<Text> = [
   "0", "-1", "1", "2", "3", "9", "0.5", "9223372036854775807", "1e400", "null", `""`, `"wiat"`,
@@ -66,13 +121,15 @@ test "whatever is wrong within one of the week's days, the others keep their rec
   week.note(Game(:wednesday, full_solution(:wednesday), 1))
   part = week.records[each(0..3)]
   for text in spoiled(json.encode(week), json.encode(part)) {
-    loaded = salvage.read_week(text) else Progress {}
-    _ = loaded.game(part.day)
+    loaded = Saves { week: salvage.read_week(text) else Progress {} }
+    _ = loaded.game(:week(part.day))
     for other in week.records {
       if other.day == part.day { continue }
-      expect not loaded.has_other_tapes(other.day, other.tapes)
-        and loaded.has_other_tapes(other.day, blank_tapes())
-      if other.best is some(best) { expect loaded.best(other.day) is some(kept) and kept <= best }
+      expect not loaded.has_other_tapes(:week(other.day), other.tapes)
+        and loaded.has_other_tapes(:week(other.day), blank_tapes())
+      if other.best is some(best) {
+        expect loaded.week.best(other.day) is some(kept) and kept <= best
+      }
     }
   }
 }

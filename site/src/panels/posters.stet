@@ -29,7 +29,7 @@ pub view Welcome() {
 
 pub view Finale(play: Game) {
   live figures = tally(play.replay)
-  live title = if play.day is :week(day) { day.title } else { session.my_day?.design.title else "" }
+  live title = session.saved_day?.title else ""
 
   // A win that hasn't been saved yet is about to set par.
   live par = session.par else play.selves_used()
@@ -53,8 +53,11 @@ pub view Finale(play: Game) {
             "On to {tomorrow.title}"
           </button>
         } else {
-          if play.day is :week(_) { <p>"That's the week. Now make a day of your own."</p> }
-          if session.my_day is some(day) { <CopyLink day={day}/> }
+          if session.my_day is some(day) {
+            <CopyLink day={day}/>
+          } else {
+            <p>"That's the week. Now make a day of your own."</p>
+          }
           <button class="primary" autofocus on.click={screens.open_list()}>"On to My days"</button>
         }
       </div>

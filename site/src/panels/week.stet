@@ -4,7 +4,6 @@ import ../game/days { Day, briefing }
 import ../game/design { Design }
 import ../game/game { Game }
 import ../game/score { stars }
-import ../game/solutions { solution }
 import ../game/words
 import ../saving
 import ../editing
@@ -62,22 +61,17 @@ pub view Briefing(play: Game) {
     @shows_solution = false
   }
 
-  if @shows_solution {
-    if play.day is :week(day) {
-      <Solution
-        title={day.title}
-        level={play.level}
-        tapes={solution(day)}
-        on.close={@shows_solution = false}
-      />
-    } else if session.my_day is some(day) and day.win is some(win) {
-      <Solution
-        title={day.design.title}
-        level={day.design.level}
-        tapes={win}
-        on.close={@shows_solution = false}
-      />
-    }
+  if @shows_solution
+      and session.saved_day is some(saved)
+      and saving.saves.solution(saved.day) is some(win) {
+    // A link can open one of my days behind a weekday's solution, and the playback then restarts.
+    <Solution
+      key={session.my_day is none}
+      title={saved.title}
+      level={saved.level}
+      tapes={win}
+      on.close={@shows_solution = false}
+    />
   }
   <section class="briefing panel">
     if play.day is :week(day) {
