@@ -24,10 +24,7 @@ with Copier = BrowserCopier {}
 
 // Neither of these can be undone, so each is asked about first.
 claim before saving.delete_day(_) { dialog.confirm returned true }
-
-claim before saving.revise_day(_, _, is_new_group) {
-  not is_new_group or dialog.confirm returned true
-}
+claim before saving.regroup_day(_, _) { dialog.confirm returned true }
 
 view Page() {
   // The editor and the list can be long, and a day shouldn't open scrolled to where they were left.
@@ -49,8 +46,10 @@ view Page() {
           <Welcome/>
         } else if screens.screen is :list {
           <DayList mine={saving.saves.mine}/>
-        } else if screens.screen is :editor(job) {
-          <Editor job={job}/>
+        } else if screens.screen is :editor(job, _) {
+          if job.present(saving.saves.mine) is some(present) {
+            <Editor job={job} present={present}/>
+          }
         } else if session.play.phase is :won {
           <Finale play={session.play}/>
         } else {

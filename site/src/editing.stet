@@ -8,12 +8,11 @@ import ./screens
 
 pub fn start_new_day(start: Design) {
   if saving.saves.mine.is_full() { return refuse_another_day() }
-  screens.open_editor(start, none)
+  screens.open_editor(:make(start))
 }
 
 pub fn start_editing(id: Int) {
-  day = saving.saves.mine.days.get(id) else return
-  screens.open_editor(copy day.design, :mine(id, day.group))
+  if saving.saves.mine.days.has(id) { screens.open_editor(:change(id)) }
 }
 
 pub fn add_day(design: Design) {
@@ -21,8 +20,13 @@ pub fn add_day(design: Design) {
   screens.open_my_day(id)
 }
 
-pub fn revise_day(id: Int, design: Design, is_new_group: Bool) {
-  saving.revise_day(id, design, is_new_group)
+pub fn revise_day(id: Int, design: Design) {
+  saving.revise_day(id, design)
+  screens.open_my_day(id)
+}
+
+pub fn regroup_day(id: Int, design: Design) {
+  saving.regroup_day(id, design)
   screens.open_my_day(id)
 }
 

@@ -117,8 +117,13 @@ pub fn add_day(design: Design) -> Int { @mine.change(it => it.add(design)) }
 
 pub fn receive_day(sent: Challenge) -> Int { @mine.change(it => it.receive(sent)) }
 
-pub fn revise_day(id: Int, design: Design, is_new_group: Bool) {
-  @mine.change(it => it.revise(id, design, is_new_group))
+pub fn revise_day(id: Int, design: Design) {
+  @mine.change(it => it.revise(id, design))
+  drop_stray_steps()
+}
+
+pub fn regroup_day(id: Int, design: Design) {
+  @mine.change(it => it.regroup(id, design))
   drop_stray_steps()
 }
 

@@ -1,14 +1,11 @@
 // Which screen is showing: the welcome, a day, the list of my days or the editor.
 import ./game/days { DayKey }
-import ./game/design { Design }
+import ./game/form { Job }
 import ./saving
 import ./session
 
-// What the editor starts from. It changes the day `target`, or else makes a new one. Cancel goes
-// `back` to a day, or else to the list.
-pub data Job { start: Design, target: DayKey?, back: DayKey? }
-
-pub type Screen = day | list | editor(Job)
+// Cancel in the editor goes `back` to a day, or else to the list.
+pub type Screen = day | list | editor(job: Job, back: DayKey?)
 
 pub var screen: Screen = if saving.bookmarked_day() is none { :list } else { :day }
 
@@ -34,28 +31,25 @@ pub fn open_list() {
   saving.bookmark_list()
 }
 
-pub fn open_editor(start: Design, target: DayKey?) {
-  back = if @screen is :day { some(session.play.day) } else { none }
-  @screen = :editor(Job { start, target, back })
+pub fn open_editor(job: Job) {
+  @screen = :editor(job, back: if @screen is :day { session.play.day } else { none })
 }
 
-pub fn cancel(job: Job) {
-  if job.back is some(back) and saving.saves.latest(back) is some(day) {
+pub fn cancel_editing() {
+  if @screen is :editor(_, some(back)) and saving.saves.latest(back) is some(day) {
     open_day(day)
   } else {
     open_list()
   }
 }
 
-// A day that another tab has deleted gives way to the list.
-pub fn catch_up() {
-  if @screen is :editor(job) and job.target is some(:mine(id, _)) {
-    @screen = if saving.saves.mine.days.get(id) is some(day) {
-      :editor(Job { ..job, start: day.design, target: :mine(id, day.group) })
-    } else {
-      :list
-    }
+// Another tab may have deleted the day that's being played or edited.
+pub fn leave_deleted_day() {
+  is_deleted = match @screen {
+    :day => saving.saves.latest(session.play.day) is none
+    :editor(job, _) => job.present(saving.saves.mine) is none
+    :list => false
   }
 
-  if @screen is :day and saving.saves.latest(session.play.day) is none { @screen = :list }
+  if is_deleted { @screen = :list }
 }

@@ -33,7 +33,7 @@ pub fn open(day: DayKey) {
 pub fn catch_up() {
   claim @play.tapes == old @play.tapes or not (@play.can_undo() or @play.can_redo())
 
-  screens.catch_up()
+  screens.leave_deleted_day()
   if not @is_showing { return }
   followed = saving.saves.follow(@play) else panic("a deleted day isn't left showing")
   if followed.day != @play.day { pointer.point_at(none) }

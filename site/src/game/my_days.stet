@@ -177,31 +177,42 @@ spec fn is_better_of(kept: List<Tape>?, first: List<Tape>?, second: [Tape]) -> B
     }
 }
 
-// A change in the number of tourists counts as a new group, whatever the caller says.
-pub fn MyDays.revise(edit self, id: Int, design: Design, is_new_group: Bool) {
+// Gives a day a new group of tourists, and so a fresh start.
+pub fn MyDays.regroup(edit self, id: Int, design: Design) {
   require design.is_within_limits()
   claim @agrees_except(id, old self) and @days.has(id) == (old @days).has(id)
   claim if (old @days).get(id) is some(was) and @days.get(id) is some(day) {
-    day.design == design and is_revised_from(day, was, is_new_group)
+    day.design == design and is_regrouped_from(day, was)
+  }
+
+  group = (@days.get(id) else return).group + 1
+  @days[id] = MyDay { design, group, tapes: blank_tapes() }
+}
+
+spec fn is_regrouped_from(day: MyDay, was: MyDay) -> Bool {
+  day.group > was.group and day.tapes == blank_tapes() and day.win is none and day.best is none
+}
+
+// Changes a day whose tourists stay, and keeps its recordings.
+pub fn MyDays.revise(edit self, id: Int, design: Design) {
+  require design.is_within_limits()
+  claim @agrees_except(id, old self) and @days.has(id) == (old @days).has(id)
+  claim if (old @days).get(id) is some(was) and @days.get(id) is some(day) {
+    day.design == design and is_revised_from(day, was)
   }
 
   was = copy (@days.get(id) else return)
-  if is_new_group or design.level.tourists.size != was.design.level.tourists.size {
-    @days[id] = MyDay { design, group: was.group + 1, tapes: blank_tapes() }
-    return
-  }
 
+  // Another tab may have added or removed a tourist too late for the editor to hear of it.
+  if design.level.tourists.size != was.design.level.tourists.size { return @regroup(id, design) }
   var day = MyDay { ..was, design }
   if not (design.plays_like(was.design) and day.has_true_win()) { day.count_afresh() }
   @days[id] = day
 }
 
-spec fn is_revised_from(day: MyDay, was: MyDay, is_new_group: Bool) -> Bool {
-  if is_new_group or day.design.level.tourists.size != was.design.level.tourists.size {
-    return day.group > was.group
-      and day.tapes == blank_tapes()
-      and day.win is none
-      and day.best is none
+spec fn is_revised_from(day: MyDay, was: MyDay) -> Bool {
+  if day.design.level.tourists.size != was.design.level.tourists.size {
+    return is_regrouped_from(day, was)
   }
 
   is_only_renamed = day.design.plays_like(was.design)

@@ -30,7 +30,7 @@ test "a new title or name loses nothing" {
   design.title = "Hers"
   design.level.tourists[0].name = "Zoë"
   was = copy mine.days[1]
-  mine.revise(1, design, false)
+  mine.revise(1, design)
   expect mine.days[1] == MyDay { ..was, design }
 }
 
@@ -43,19 +43,19 @@ test "any other change drops earlier wins, even those that would still win" {
     else => design.level.windows[5].last_entry = 5
   }
 
-  mine.revise(1, design, false)
+  mine.revise(1, design)
   expect mine.days[1].win == with_a_spare and mine.days[1].best == 2
   design.level.tourists[0].wants = [:photo, :health]
-  mine.revise(1, design, false)
+  mine.revise(1, design)
   expect mine.days[1].win is none and mine.days[1].tapes == with_a_spare
 }
 
 test "tapes are judged by the day as it's saved, and dropped if its tourists have changed" {
   var mine = after_playing([])
-  mine.revise(1, with_photo_taking(6), false)
+  mine.revise(1, with_photo_taking(6))
   mine.note(1, 0, alone, 0)
   expect mine.days[1].tapes == alone and mine.days[1].par() is none
-  mine.revise(1, small, true)
+  mine.regroup(1, small)
   mine.note(1, 0, alone, 0)
   expect mine.days[1].tapes == blank_tapes() and mine.days[1].par() is none
 }
@@ -109,9 +109,9 @@ test "a link's win outlasts a new name, and no other change" {
   var mine = MyDays(), design = small
   _ = mine.receive(sent(small, alone))
   design.level.tourists[0].name = "Zoë"
-  mine.revise(1, design, false)
+  mine.revise(1, design)
   expect mine.days[1].par() == 1 and mine.days[1].stars() == 0
-  mine.revise(1, with_photo_taking(3), false)
+  mine.revise(1, with_photo_taking(3))
   expect mine.days[1].par() is none
 }
 
@@ -135,7 +135,7 @@ test "whatever happens to a day, par and stars agree with a list of the wins tha
         takes = 3 + Int(choice % 3)
         if takes != design.level.windows[0].takes { wins.clear() }
         design.level.windows[0].takes = takes
-        mine.revise(1, design, false)
+        mine.revise(1, design)
       }
       :rename => {
         design.level.tourists[0].name = if design.level.tourists[0].name == "Ada" {
@@ -144,12 +144,12 @@ test "whatever happens to a day, par and stars agree with a list of the wins tha
           "Ada"
         }
 
-        mine.revise(1, design, false)
+        mine.revise(1, design)
       }
       :regroup => {
         wins.clear()
         tapes = blank_tapes()
-        mine.revise(1, design, true)
+        mine.regroup(1, design)
       }
       :hear(choice) => if Challenge.of(design, versions[choice % 4]) is some(shared) {
         expect mine.receive(shared) == 1

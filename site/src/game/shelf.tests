@@ -188,7 +188,12 @@ test "a day's steps outlast an edit, but not a new group, even if its tapes were
   var design = Design.remix(:sunday)
   design.level.windows[0].takes = 9
   (is_new_group, group, steps) = each((false, 0, 2), (true, 1, 0))
-  browser.saves.mine.revise(1, design, is_new_group)
+  if is_new_group {
+    browser.saves.mine.regroup(1, design)
+  } else {
+    browser.saves.mine.revise(1, design)
+  }
+
   tab.shelf.catch_up(browser.saves)
   expect tab.shelf.entries.has(sunday_remixed) == not is_new_group
   for shelf in [tab.shelf, Tab(browser, monday).shelf] {

@@ -3,100 +3,101 @@ import icons { Icon }
 import widgets/dialog
 import ../game/design { max_tourists }
 import ../game/draft { Draft }
+import ../game/form { Form, Job, Version }
 import ../rules/papers { Stamp }
 import ../scene/stamp_mark { emblem }
 import ../editing
-import ../screens { Job }
+import ../screens
 
-pub view Editor(job: Job) {
-  // It's what the draft began from. `job` moves on from that if another tab edits the day.
-  var base = job
-  var draft = Draft(job.start)
+// `present` is the job's day as it now stands.
+pub view Editor(job: Job, present: Version) {
+  var form = Form(present)
 
   task follow_other_tabs {
-    restart on job
+    restart on present
 
-    if @draft == Draft(@base.start) {
-      @base = job
-      @draft = Draft(job.start)
-    }
+    @form.follow(present)
   }
 
   action save() {
     skip if running
 
-    made = @draft.design() else return
-    some(:mine(id, _)) = @base.target else return editing.add_day(made)
-    if @draft.has_same_tourists() and @base.target == job.target {
-      merged = made.saved_over(@base.start, job.start)
-      if merged.is_within_limits() { return editing.revise_day(id, merged, false) }
-
-      // A name clashes with another tab's. The form now shows both, with the reason.
-      @base = job
-      @draft = Draft(merged)
-    } else if await dialog.confirm(
-      "Change who's in the tour group?",
-      detail: "Adding or removing a tourist clears this day's recordings, Undo and wins.",
-      accept: "Clear and save",
-      decline: "Keep editing",
-      is_destructive: true,
-    ) {
-      editing.revise_day(id, made, true)
+    outcome = @form.outcome(job, present) else return
+    match outcome {
+      :add(design) => editing.add_day(design)
+      :revise(id, design) => editing.revise_day(id, design)
+      :regroup(id, design) => if await agrees_to_clear() { editing.regroup_day(id, design) }
+      :clash(shown) => @form = shown
     }
   }
 
   <form class="editor panel" on.submit={save()}>
     <h2>
-      if job.target is none { "A new day" } else { "Edit this day" }
+      if job is :make(_) { "A new day" } else { "Edit this day" }
     </h2>
-    <Entry label="Title" text={edit @draft.title} problem={@draft.problem(:title)} autofocus/>
+    <Entry
+      label="Title"
+      text={edit @form.draft.title}
+      problem={@form.draft.problem(:title)}
+      autofocus
+    />
     <h3>"Tourists"</h3>
-    for i, tourist in @draft.tourists {
-      <Tourist draft={edit @draft} row={i} id={tourist.id}/>
+    for i, tourist in @form.draft.tourists {
+      <Tourist draft={edit @form.draft} row={i} id={tourist.id}/>
     }
     <div class="row">
       <button
         type="button"
-        disabled={@draft.tourists.size >= max_tourists}
-        on.click={@draft.add_tourist()}
+        disabled={@form.draft.tourists.size >= max_tourists}
+        on.click={@form.draft.add_tourist()}
       >
         <Icon name={icons.plus}/>"Add a tourist"
       </button>
       <small class="muted">"A day has 1 to {max_tourists} tourists."</small>
     </div>
     <h3>"Windows"</h3>
-    for i, hours in @draft.windows {
+    for i, hours in @form.draft.windows {
       name = hours.window.title
       <div class="window stamp-{hours.window.name}" role="group" aria-label={name}>
         <b><Icon name={emblem(hours.window)}/> " {name}"</b>
         <Entry
           label="Takes (s)"
           of={name}
-          text={edit @draft.windows[i].takes}
-          problem={@draft.problem(:takes(i))}
+          text={edit @form.draft.windows[i].takes}
+          problem={@form.draft.problem(:takes(i))}
           inputmode="numeric"
         />
         <Entry
           label="Opens"
           of={name}
-          text={edit @draft.windows[i].opens}
-          problem={@draft.problem(:opens(i))}
+          text={edit @form.draft.windows[i].opens}
+          problem={@form.draft.problem(:opens(i))}
           inputmode="numeric"
         />
         <Entry
           label="Join by"
           of={name}
-          text={edit @draft.windows[i].last_entry}
-          problem={@draft.problem(:last_entry(i))}
+          text={edit @form.draft.windows[i].last_entry}
+          problem={@form.draft.problem(:last_entry(i))}
           inputmode="numeric"
         />
       </div>
     }
     <footer>
-      <button type="button" on.click={screens.cancel(job)}>"Cancel"</button>
-      <button class="primary" disabled={@draft.design() is none}>"Save"</button>
+      <button type="button" on.click={screens.cancel_editing()}>"Cancel"</button>
+      <button class="primary" disabled={@form.draft.design() is none}>"Save"</button>
     </footer>
   </form>
+}
+
+fn agrees_to_clear() -> Bool {
+  await dialog.confirm(
+    "Change who's in the tour group?",
+    detail: "Adding or removing a tourist clears this day's recordings, Undo and wins.",
+    accept: "Clear and save",
+    decline: "Keep editing",
+    is_destructive: true,
+  )
 }
 
 view Tourist(edit draft: Draft, row: Int, id: Int) {
