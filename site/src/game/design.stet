@@ -98,10 +98,10 @@ pub fn initial_key(name: Str) -> Text { unicode.name_key(initial(name)) }
 // Whether the two play alike, whatever they and their tourists are called.
 pub fn Design.plays_like(self, other: Design) -> Bool {
   @level.windows == other.level.windows
-    and @level.tourists.map(errand_of) == other.level.tourists.map(errand_of)
+    and @level.tourists.map(arrival_and_wants) == other.level.tourists.map(arrival_and_wants)
 }
 
-fn errand_of(tourist: Tourist) -> (Int, List<Stamp>) { (tourist.arrives, tourist.wants) }
+fn arrival_and_wants(tourist: Tourist) -> (Int, List<Stamp>) { (tourist.arrives, tourist.wants) }
 
 // What saving this makes of a day that was `start` when the editing began, and is now `present`.
 // It can break the limits, if a new name clashes with one that was saved in between.

@@ -20,16 +20,17 @@ pub data Outing { tape: Tape, place: Place, deed: Action, starts: Int, acts: Int
 pub fn plan(level: Level, tapes: [Tape], you: Int, from: Int, errand: Errand) -> Outing {
   claim if succeeds { result.tape.agrees_before(from, tapes[you]) }
 
-  var draft = Draft(level, tapes, you, from)
+  var planner = Planner(level, tapes, you, from)
   match errand {
-    :visit(tourist) => draft.visit(tourist)
-    :queue(window) => draft.queue(window)
-    :meet(other) => draft.meet(other)
+    :visit(tourist) => planner.visit(tourist)
+    :queue(window) => planner.queue(window)
+    :meet(other) => planner.meet(other)
   }
 }
 
-// `free` is the first second after all that has been recorded so far.
-type Draft { level: Level, tapes: List<Tape>, you: Int, replay: Replay, starts: Int, free: Int }
+// An errand that's partly planned. `free` is the first second after all that has been recorded so
+// far.
+type Planner { level: Level, tapes: List<Tape>, you: Int, replay: Replay, starts: Int, free: Int }
   claim @starts <= @free and 0 <= @you < @tapes.size
   // No step of an errand records over what came before it.
   claim every method {
@@ -38,25 +39,25 @@ type Draft { level: Level, tapes: List<Tape>, you: Int, replay: Replay, starts: 
       and @tapes[@you].agrees_before(@starts, old @tapes[@you])
   }
 
-fn Draft.new(level: Level, take tapes: List<Tape>, you: Int, from: Int) -> Draft {
+fn Planner.new(level: Level, take tapes: List<Tape>, you: Int, from: Int) -> Planner {
   tapes[you].actions.truncate(from)
   replay = Replay(level, tapes)
   starts = replay.next_free(you, from) else fail Refusal.out_of_time
-  Draft { level, tapes, you, replay, starts, free: starts }
+  Planner { level, tapes, you, replay, starts, free: starts }
 }
 
 // The station as you find it in this second, once the earlier selves have acted.
-fn Draft.station_at(self, second: Int) -> Station {
+fn Planner.station_at(self, second: Int) -> Station {
   var station = @replay.frames[second]
   take_turns(edit station, @level, @tapes[..@you])
   station
 }
 
-fn Draft.obstacle_at(self, second: Int, action: Action) -> Cause? {
+fn Planner.obstacle_at(self, second: Int, action: Action) -> Cause? {
   obstacle(@station_at(second), @level, @you, action)
 }
 
-fn Draft.first_chance(self, action: Action) -> Int? {
+fn Planner.first_chance(self, action: Action) -> Int? {
   for second in @free..minute {
     if @obstacle_at(second, action) is none { return second }
   }
@@ -64,7 +65,7 @@ fn Draft.first_chance(self, action: Action) -> Int? {
   none
 }
 
-fn Draft.record(edit self, second: Int, action: Action) {
+fn Planner.record(edit self, second: Int, action: Action) {
   proved require second >= @starts
 
   if second >= minute { fail Refusal.out_of_time }
@@ -74,11 +75,11 @@ fn Draft.record(edit self, second: Int, action: Action) {
   @free = @replay.next_free(@you, second + 1) else fail Refusal.out_of_time
 }
 
-fn Draft.go_to(edit self, place: Place) {
+fn Planner.go_to(edit self, place: Place) {
   if @replay.frames[@free].team[@you].place != place { @record(@free, :walk(place)) }
 }
 
-fn Draft.finish(edit self, second: Int, deed: Action) -> Outing {
+fn Planner.finish(edit self, second: Int, deed: Action) -> Outing {
   proved require second >= @starts
 
   @record(second, deed)
@@ -87,7 +88,7 @@ fn Draft.finish(edit self, second: Int, deed: Action) -> Outing {
 }
 
 // Hands a tourist's papers back, or else collects them, and waits for them if it has to.
-fn Draft.visit(edit self, tourist: Int) -> Outing {
+fn Planner.visit(edit self, tourist: Int) -> Outing {
   @go_to(:tourist(tourist))
   deed: Action = if @station_at(@free).carried_by(@you) == tourist {
     :pass(tourist, :me(@you), :owner)
@@ -100,14 +101,14 @@ fn Draft.visit(edit self, tourist: Int) -> Outing {
 }
 
 // Joins a line and takes a turn. With empty hands, that holds a place for a later self to use.
-fn Draft.queue(edit self, window: Stamp) -> Outing {
+fn Planner.queue(edit self, window: Stamp) -> Outing {
   @go_to(:window(window))
   if @station_at(@free).team[@you].ticket(window) is none { @record(@free, :join(window)) }
   turn = @first_turn(window) else fail Refusal.out_of_time
   @finish(turn, :step_up(window, @station_at(turn).carried_by(@you)))
 }
 
-fn Draft.first_turn(self, window: Stamp) -> Int? {
+fn Planner.first_turn(self, window: Stamp) -> Int? {
   for second in @free..minute {
     if turn_obstacle(@station_at(second), @level, @you, window) is none { return second }
   }
@@ -117,7 +118,7 @@ fn Draft.first_turn(self, window: Stamp) -> Int? {
 
 // Gives your papers to another self, or takes its papers if you have none. That's at the first
 // meeting that suits its own plans, or failing that, at the first there is.
-fn Draft.meet(edit self, other: Int) -> Outing {
+fn Planner.meet(edit self, other: Int) -> Outing {
   var meetings = List<Meeting>()
   for second in @free..minute {
     // The prover can find this unaided, but only by a long search.
@@ -134,7 +135,7 @@ fn Draft.meet(edit self, other: Int) -> Outing {
 
 type Meeting { second: Int, place: Place, deed: Action }
 
-fn Draft.meeting_at(self, second: Int, other: Int) -> Meeting? {
+fn Planner.meeting_at(self, second: Int, other: Int) -> Meeting? {
   claim if result is some(meeting) { meeting.second == second }
 
   station = @station_at(second)
@@ -154,7 +155,7 @@ fn Draft.meeting_at(self, second: Int, other: Int) -> Meeting? {
 }
 
 // A self shouldn't lose papers that it's about to use, or be handed some as it goes for others.
-fn Draft.suits(self, other: Int, meeting: Meeting) -> Bool {
+fn Planner.suits(self, other: Int, meeting: Meeting) -> Bool {
   :pass(tourist, _, to) = meeting.deed else return false
   papers = @replay.frames[meeting.second].papers[tourist]
   is_receiving = to == :me(other)
