@@ -1,6 +1,6 @@
 // The keyboard's shortcuts.
 import widgets/shortcuts { Command }
-import ./game/advice
+import ./game/outlook
 import ./rules/papers { Stamp }
 import ./screens
 import ./session
@@ -31,7 +31,7 @@ pub fn press(event: KeyEvent) {
   if event.repeat and order is not :wait | :go_back { return }
   match order {
     :queue(window) => session.send(:queue(window))
-    :visit => if advice.next_tourist(session.play) is some(tourist) {
+    :visit => if outlook.next_tourist(session.play) is some(tourist) {
       session.send(:visit(tourist))
     }
     :wait => session.seek(session.play.cue() + 1)

@@ -3,9 +3,9 @@ import ../rules/errands { Errand, Outing }
 import ../rules/level { minute }
 import ../rules/papers { Stamp }
 import ../rules/replay { Flag, Replay }
-import ../rules/station { Station }
 import ../rules/tape { Action }
 import ./game { Game, max_selves }
+import ./outlook { Handover, if_clicked, if_met, replay_after, when_free }
 import ./words
 
 pub data Forecast { text: Text, is_trouble: Bool, outing: Outing? }
@@ -22,12 +22,6 @@ pub fn forecast(game: Game, errand: Errand) -> Forecast {
   fresh = replay_after(game, outing).flags().first_where(flag => not known.has(flag))
   if fresh is some(flag) { text.add(" But then {words.flag(game.level, flag)}") }
   Forecast { text, is_trouble: fresh is not none, outing }
-}
-
-fn replay_after(game: Game, outing: Outing) -> Replay {
-  var tapes = copy game.tapes
-  tapes[game.you] = outing.tape
-  Replay(game.level, tapes)
 }
 
 fn is_recording_over(game: Game) -> Bool { game.cue() < game.tapes[game.you].actions.size }
@@ -50,15 +44,13 @@ pub fn prompt(game: Game) -> Text {
     return "You're looking at your own past. A new errand replaces all that you did from here on."
   }
 
-  // Another self may bring or take papers in the very second that your next errand would start.
-  station = when_free(game)
-  if game.replay.frames[min(station.now + 1, minute)].carried_by(game.you) is some(tourist) {
-    return with_papers(game, tourist)
-  }
+  next_move(game)
+}
 
-  if station.carried_by(game.you) is not none and next_handover(game) is some(news) { return news }
-
-  with_free_hands(game)
+fn farewell(game: Game) -> Text {
+  aboard = game.replay.frames[minute].count_aboard(game.level)
+  if aboard == game.level.tourists.size { return "Everyone is aboard, but a flag is still up." }
+  "The train leaves with {aboard} of {game.level.tourists.size} aboard…"
 }
 
 // Whether the flag is on a place-holder whose papers can't be stamped, and a click on that self
@@ -68,21 +60,73 @@ fn is_mended_by_taking_papers(game: Game, flag: Flag) -> Bool {
     return false
   }
 
-  outing = if_clicked(game, :meet(flag.who)) else return false
+  :takes(_, after) = if_met(game, flag.who) else return false
   known = game.replay.flags()
-  outing.deed is :pass(_, from, _)
-    and from == :me(flag.who)
-    and replay_after(game, outing).flags().all(left => left != flag and known.has(left))
+  after.flags().all(left => left != flag and known.has(left))
 }
 
-// The station as your next errand would find it, once any walk or turn is over.
-fn when_free(game: Game) -> read Station {
-  game.replay.frames[game.replay.next_free(game.you, game.cue()) else minute]
+// A click for your papers comes first. If there's none, a handover that's still to come may be the
+// reason, so it's told in place of a dead end.
+fn next_move(game: Game) -> Text {
+  held = outlook.papers_for_errand(game)
+  if held is some(tourist) and click_for_papers(game, tourist) is some(click) { return click }
+
+  // Papers that are just being taken from you count as yours here.
+  has_papers = held is not none or when_free(game).carried_by(game.you) is not none
+  handover = outlook.next_handover(game)
+  if has_papers and handover is some(coming) { return tell_of(game, coming) }
+  if held is some(tourist) { return dead_end(game, tourist) }
+  with_free_hands(game, is_handover_due: handover is not none)
 }
 
-// What a click would record, unless it would be refused.
-fn if_clicked(game: Game, errand: Errand) -> Outing? {
-  errands.plan(game.level, game.tapes, game.you, game.cue(), errand) catch _ { return none }
+fn click_for_papers(game: Game, tourist: Int) -> Text? {
+  next = next_stamps(game, tourist)
+  if next.is_empty() {
+    if not would_do(game, :visit(tourist), :pass(tourist, :me(game.you), :owner)) { return none }
+    return "That's every stamp. Click {game.level.tourists[tourist].name} to hand the papers back."
+  }
+
+  in_time = next.filter(
+    window => can_join(game, window) and would_do(game, :queue(window), :step_up(window, tourist))
+  )
+  if in_time.is_empty() { return none }
+  windows = in_time.map(window => window.title).join(" or ")
+  "Click the {windows} window to get {words.papers(game.level, tourist)} stamped."
+}
+
+fn tell_of(game: Game, handover: Handover) -> Text {
+  (other, when) = (words.number(handover.who), words.time(handover.second))
+  papers = words.papers(game.level, handover.tourist)
+  if handover.is_taking {
+    "{other} takes {papers} from you at {when}."
+  } else {
+    "{other} hands you {papers} at {when}."
+  }
+}
+
+// Why there's no click for these papers, when no handover is the reason.
+fn dead_end(game: Game, tourist: Int) -> Text {
+  (owner, next) = (game.level.tourists[tourist].name, next_stamps(game, tourist))
+  if next.is_empty() {
+    "There's no time to hand the papers back. Undo, and leave {owner} to your next self."
+  } else if next.any(window => can_join(game, window)) {
+    "There's no time for another stamp. Undo, and leave {owner} to your next self."
+  } else {
+    "You're too late to join the {next[0].title} line. These papers need a self who holds a place in it."
+  }
+}
+
+// The stamps that a tourist wants, and that the papers are ready for.
+fn next_stamps(game: Game, tourist: Int) -> List<Stamp> {
+  papers = when_free(game).papers[tourist]
+  game.level.tourists[tourist].wants.filter(stamp => papers.are_ready_for(stamp))
+}
+
+// Whether you'd get to a line before it shuts.
+fn can_join(game: Game, window: Stamp) -> Bool {
+  station = when_free(game)
+  walk = game.level.time_to_reach(station.team[game.you].place, :window(window))
+  min(minute, station.now + walk) <= game.level.hours(window).last_entry
 }
 
 // What a click does depends on who has which papers by then, so it isn't enough that it's allowed.
@@ -90,68 +134,13 @@ fn would_do(game: Game, errand: Errand, deed: Action) -> Bool {
   if_clicked(game, errand)?.deed == deed
 }
 
-// Tells of the next handover that another self has recorded with you.
-fn next_handover(game: Game) -> Text? {
-  for second in when_free(game).now..minute {
-    for who, tape in game.tapes {
-      :pass(tourist, from, to) = tape.at(second) else continue
-      (other, papers) = (words.number(who), words.papers(game.level, tourist))
-      if from == :me(game.you) {
-        return "{other} takes {papers} from you at {words.time(second)}."
-      }
-
-      if to == :me(game.you) { return "{other} hands you {papers} at {words.time(second)}." }
-    }
-  }
-
-  none
-}
-
-fn farewell(game: Game) -> Text {
-  aboard = game.replay.frames[minute].count_aboard(game.level)
-  if aboard == game.level.tourists.size { return "Everyone is aboard, but a flag is still up." }
-  "The train leaves with {aboard} of {game.level.tourists.size} aboard…"
-}
-
-fn with_papers(game: Game, tourist: Int) -> Text {
-  owner = game.level.tourists[tourist]
-  papers = when_free(game).papers[tourist]
-  next = owner.wants.filter(stamp => papers.are_ready_for(stamp))
-  if next.is_empty() {
-    if not would_do(game, :visit(tourist), :pass(tourist, :me(game.you), :owner)) {
-      return next_handover(game)
-        else "There's no time to hand the papers back. Undo, and leave {owner.name} to your next self."
-    }
-
-    return "That's every stamp. Click {owner.name} to hand the papers back."
-  }
-
-  open = next.filter(window => arrival(game, window) <= game.level.hours(window).last_entry)
-  in_time = open.filter(window => would_do(game, :queue(window), :step_up(window, tourist)))
-  if not in_time.is_empty() {
-    "Click the {in_time.map(window => window.title).join(" or ")} window to get {words.papers(game.level, tourist)} stamped."
-  } else if next_handover(game) is some(news) {
-    news
-  } else if open.is_empty() {
-    "You're too late to join the {next[0].title} line. These papers need a self who holds a place in it."
-  } else {
-    "There's no time for another stamp. Undo, and leave {owner.name} to your next self."
-  }
-}
-
-fn arrival(game: Game, window: Stamp) -> Int {
-  station = when_free(game)
-  here = station.team[game.you].place
-  min(minute, station.now + game.level.time_to_reach(here, :window(window)))
-}
-
-fn with_free_hands(game: Game) -> Text {
+fn with_free_hands(game: Game, is_handover_due: Bool) -> Text {
   if game.selves_used() == 0 {
     "Click a tourist to collect their papers, or a window to hold a place. The clock waits while you think."
   } else if game.tapes[game.you].is_blank() {
     "You're {words.number(game.you)} now. Click a tourist or a window, or an earlier self to pass papers."
-  } else if stranded(game) is some((tourist, who)) {
-    about_stranded(game, tourist, who)
+  } else if outlook.stranded(game) is some((tourist, who)) {
+    about_stranded(game, tourist, who, is_handover_due)
   } else if game.day is :week(:monday)
       and game.selves_used() == 1
       and game.replay.frames[minute].count_aboard(game.level) == 1 {
@@ -163,40 +152,19 @@ fn with_free_hands(game: Game) -> Text {
   }
 }
 
-// Papers that another self still has when the train leaves, and which self that is.
-fn stranded(game: Game) -> (Int, Int)? {
-  for tourist, papers in game.replay.frames[minute].papers {
-    if papers.holder is :me(who) and who != game.you { return (tourist, who) }
-  }
-
-  none
-}
-
-fn about_stranded(game: Game, tourist: Int, who: Int) -> Text {
+fn about_stranded(game: Game, tourist: Int, who: Int, is_handover_due: Bool) -> Text {
   trouble = "{words.number(who)} is left holding {words.papers(game.level, tourist)}"
-  if if_clicked(game, :meet(who)) is some(outing) {
-    // It isn't done with them if taking them would raise a flag, or cost them a stamp.
-    after = replay_after(game, outing)
-    if outing.deed == :pass(tourist, :me(who), :me(game.you))
-        and after.flags().is_empty()
-        and after.frames[minute].count_stamps() == game.replay.frames[minute].count_stamps() {
-      return "{trouble}. Click that self to take them once it's done."
-    }
-  } else if next_handover(game) is none {
-    return "{trouble}, and you can't catch it in time."
+  match if_met(game, who) {
+    :takes(taken, after) if taken == tourist and costs_nothing(game, after) =>
+      "{trouble}. Click that self to take them once it's done."
+    // A handover may be filling your hands, and then it isn't time that's lacking.
+    :refused if not is_handover_due => "{trouble}, and you can't catch it in time."
+    else => "{trouble} when the train leaves."
   }
-
-  "{trouble} when the train leaves."
 }
 
-// The owner of the papers that you're carrying, or else the first tourist who is left on the
-// platform with papers in hand.
-pub fn next_tourist(game: Game) -> Int? {
-  if game.replay.frames[game.cue()].carried_by(game.you) is some(tourist) { return tourist }
-  departure = game.replay.frames[minute]
-  for tourist, papers in departure.papers {
-    if papers.holder is :owner and not departure.is_aboard(game.level, tourist) { return tourist }
-  }
-
-  none
+// A self isn't done with papers if taking them would raise a flag, or cost them a stamp.
+fn costs_nothing(game: Game, after: Replay) -> Bool {
+  after.flags().is_empty()
+    and after.frames[minute].count_stamps() == game.replay.frames[minute].count_stamps()
 }
