@@ -4,12 +4,10 @@ import test_tabs { BrowserTab, css, wait }
 import ./game/days { Day }
 import ./game/game { blank_tapes }
 import ./game/progress { Progress }
-import ./game/saves { reopened }
-import ./game/solutions { solution }
+import ./game/samples { full_solution, reopened }
 import ./player {
   click_through, lane_of, open_game, open_save, saved_progress, see_ada_off, settle, text_of,
 }
-import ./rules/tape { Tape }
 
 with test_tabs
 
@@ -236,7 +234,7 @@ test "running the clock through your own past leaves it as it was" {
 
 // Monday's solution, in which you're No. 2. With a flag, No. 3 has cut in at Photo.
 fn monday_save(has_flag: Bool) -> Progress {
-  var game = Game(:monday, solution(:monday) + List.filled(6, Tape {}), 2)
+  var game = Game(:monday, full_solution(:monday), 2)
   if has_flag { game.send(:queue(:photo)) }
   var saved = Progress {}
   saved.note(Game(:monday, game.tapes, 1))

@@ -1,31 +1,7 @@
 import ../rules/errands { Errand }
 import ./days { Day }
-import ./game { Game, blank_tapes, max_selves }
-import ./solutions { solution }
-
-// Each self runs its errands from the top of the minute.
-pub fn recorded(level: Level, parts: [List<Errand>]) -> List<Tape> {
-  var tapes = blank_tapes()
-  for who, part in parts {
-    var now = 0
-    for errand in part {
-      outing = errands.plan(level, tapes, who, now, errand) catch _ {
-        panic("an errand is refused")
-      }
-
-      tapes[who] = outing.tape
-      now = outing.ends
-    }
-  }
-
-  tapes
-}
-
-pub const see_ada_off: List<Errand> = [:visit(0), :queue(:photo), :visit(0)]
-
-pub fn full_solution(day: Day) -> List<Tape> {
-  solution(day) + List.filled(max_selves - day.par, Tape {})
-}
+import ./game { Game, blank_tapes }
+import ./samples { full_solution, small, small_win }
 
 test "a remix is won by its day's solution, and not by blank tapes" {
   day = each(Day.all)
@@ -34,8 +10,8 @@ test "a remix is won by its day's solution, and not by blank tapes" {
 }
 
 test "a win that no clicks could record doesn't count" {
-  level = Design.starter().level
-  var tapes = recorded(level, [see_ada_off])
+  level = small.level
+  var tapes = small_win
   expect is_win(level, tapes)
   if each(true, false) {
     // No. 2, whose tape is blank, minds Ada's papers at the door.

@@ -1,10 +1,13 @@
 import random
 import ./advice
 import ./progress { Progress }
-import ./saves
-import ./solutions { solution }
+import ./samples { full_solution }
 
 fn monday() -> Game { Game(:monday, blank_tapes(), 0) }
+
+// Monday is won by these two selves, once the second has handed Bruno's papers back.
+const all_of_ada: List<Errand> = [:visit(0), :queue(:photo), :queue(:passport), :visit(0)]
+const brunos_stamps: List<Errand> = [:visit(1), :queue(:photo), :queue(:passport), :queue(:visa)]
 
 fn settle(edit game: Game) {
   while game.phase != :paused and game.phase != :won { game.advance(0.1) }
@@ -74,11 +77,9 @@ test "nothing is recorded between minutes, and Undo calls off the departure" {
 
 test "the day is won once the last errand has played out, and a stray click can't spoil it" {
   var game = monday()
-  play(edit game, [:visit(0), :queue(:photo), :queue(:passport), :visit(0)])
+  play(edit game, all_of_ada)
   next_minute(edit game)
-  play(edit game, [
-    :visit(1), :queue(:photo), :queue(:passport), :queue(:visa), :visit(1), :visit(0),
-  ])
+  play(edit game, brunos_stamps + [:visit(1), :visit(0)])
   expect game.phase == :won and game.second() == 51
   game.start_over()
   expect game.selves_used() == 0
@@ -88,9 +89,9 @@ test "the day is won once the last errand has played out, and a stray click can'
 
 test "undoing the winning errand leaves the finale, and a cut takes the win away" {
   var game = monday()
-  play(edit game, [:visit(0), :queue(:photo), :queue(:passport), :visit(0)])
+  play(edit game, all_of_ada)
   next_minute(edit game)
-  play(edit game, [:visit(1), :queue(:photo), :queue(:passport), :queue(:visa), :visit(1)])
+  play(edit game, brunos_stamps + [:visit(1)])
   game.undo()
   expect game.phase == :paused and not game.is_solved()
   play(edit game, [:visit(1)])
@@ -142,10 +143,10 @@ test "a removal stops the clock at the second that it showed, and so does its Un
 
 test "you can't be removed when you're alone, between minutes, or as the day is won" {
   var game = monday()
-  play(edit game, [:visit(0), :queue(:photo), :queue(:passport), :visit(0)])
+  play(edit game, all_of_ada)
   expect_to_stay(game)
   next_minute(edit game)
-  play(edit game, [:visit(1), :queue(:photo), :queue(:passport), :queue(:visa)])
+  play(edit game, brunos_stamps)
   expect game.can_remove_you()
   if each(true, false) { game.end_minute() } else { game.send(:visit(1)) }
   while game.phase is not :paused | :won {
@@ -273,7 +274,7 @@ test "whatever is clicked, Undo and Redo agree with plain stacks, and the game c
   clicks: Clicks,
 ) {
   // Starting from a win lets a few clicks reach the finale, and spoil it.
-  var game = Game(:wednesday, solution(:wednesday) + List.filled(6, Tape {}), 1)
+  var game = Game(:wednesday, full_solution(:wednesday), 1)
   var stack = List<(List<Tape>, Int)>(), saved = Progress {}
   var undone = List<(List<Tape>, Int, Int)>()
   for click in clicks {
@@ -310,7 +311,7 @@ test "whatever is clicked, Undo and Redo agree with plain stacks, and the game c
     expect not advice.prompt(game).is_empty()
 
     saved.note(game)
-    reopened = saves.reopened(saved, :wednesday)
+    reopened = samples.reopened(saved, :wednesday)
     expect (reopened.tapes, reopened.you) == (game.tapes, game.you)
   }
 }

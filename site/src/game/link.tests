@@ -1,17 +1,12 @@
-import ./challenge { can_be_clicked, full_solution, recorded, see_ada_off }
+import ./challenge { can_be_clicked }
 import ./days { Day }
 import ./design { max_text_bytes }
 import ./game { blank_tapes }
+import ./samples { full_solution, small, small_win, won }
 
-const small = Design.starter()
-const small_win = recorded(small.level, [see_ada_off])
-
-// A link that's well formed, whether or not it holds a day that can be won.
+// A link that's well formed, whether or not it holds a day that can be won. It's here, and
+// not among the samples, since it needs what's private to link.stet.
 pub fn forge(day: Design, tapes: [Tape]) -> Text { seal(pack(day, tapes)) }
-
-fn won(day: Design, win: List<Tape>) -> Challenge {
-  Challenge.of(day, win) else panic("it's a win")
-}
 
 test "every day of the week comes through a link, with its solution" {
   day = each(Day.all)

@@ -1,9 +1,7 @@
-import ./challenge { recorded, see_ada_off }
+import ./samples { recorded, small, small_errands, small_win, won }
 
-const small = Design.starter()
-const alone = recorded(small.level, [see_ada_off])
-const by_way_of_health = recorded(small.level, [[:queue(:health)] + see_ada_off])
-const with_a_spare = recorded(small.level, [[:queue(:health)], see_ada_off])
+const by_way_of_health = recorded(small.level, [[:queue(:health)] + small_errands])
+const with_a_spare = recorded(small.level, [[:queue(:health)], small_errands])
 
 // The small day has the id 1.
 fn after_playing(versions: [List<Tape>]) -> MyDays {
@@ -21,12 +19,18 @@ fn with_photo_taking(takes: Int) -> Design {
 
 test "par is the fewest selves, its win is the first seen, and both outlast starting over" {
   expect after_playing([blank_tapes()]).days[1].par() is none
-  day = after_playing([with_a_spare, by_way_of_health, alone, with_a_spare, blank_tapes()]).days[1]
+  day = after_playing([
+    with_a_spare,
+    by_way_of_health,
+    small_win,
+    with_a_spare,
+    blank_tapes(),
+  ]).days[1]
   expect day.win == by_way_of_health and day.par() == 1 and day.stars() == 3
 }
 
 test "a new title or name loses nothing" {
-  var mine = after_playing([alone, blank_tapes()]), design = small
+  var mine = after_playing([small_win, blank_tapes()]), design = small
   design.title = "Hers"
   design.level.tourists[0].name = "Zoë"
   was = copy mine.days[1]
@@ -35,7 +39,7 @@ test "a new title or name loses nothing" {
 }
 
 test "any other change drops earlier wins, even those that would still win" {
-  var mine = after_playing([alone, with_a_spare]), design = small
+  var mine = after_playing([small_win, with_a_spare]), design = small
   match each(0..4) {
     0 => design.level.tourists[0].arrives = 1
     1 => design.level.windows[5].takes = 5
@@ -53,10 +57,10 @@ test "any other change drops earlier wins, even those that would still win" {
 test "tapes are judged by the day as it's saved, and dropped if its tourists have changed" {
   var mine = after_playing([])
   mine.revise(1, with_photo_taking(6))
-  mine.note(1, 0, alone, 0)
-  expect mine.days[1].tapes == alone and mine.days[1].par() is none
+  mine.note(1, 0, small_win, 0)
+  expect mine.days[1].tapes == small_win and mine.days[1].par() is none
   mine.regroup(1, small)
-  mine.note(1, 0, alone, 0)
+  mine.note(1, 0, small_win, 0)
   expect mine.days[1].tapes == blank_tapes() and mine.days[1].par() is none
 }
 
@@ -65,12 +69,12 @@ test "there's room for 20, and a deleted day's id doesn't come back" {
   for _ in 0..20 { _ = mine.add(small) }
   expect mine.add(small) fails Full {}
   for id in [2, 20] { mine.delete(id) }
-  mine.note(20, 0, alone, 0)
+  mine.note(20, 0, small_win, 0)
   expect mine.add(small) == 21 and mine.days.size == 19 and mine.days.keys()[..3] == [1, 3, 4]
 }
 
 test "a save reads back, and one that's spoiled costs only that day, or its wins" {
-  var mine = after_playing([alone, blank_tapes()])
+  var mine = after_playing([small_win, blank_tapes()])
   _ = mine.add(Design.remix(:monday))
   text = json.encode(mine)
   expect json.decode<MyDays>(text) == mine
@@ -79,35 +83,31 @@ test "a save reads back, and one that's spoiled costs only that day, or its wins
   expect json.decode<MyDays>(text.replace("My day", "")).days.keys() == [2]
 }
 
-fn sent(design: Design, win: List<Tape>) -> Challenge {
-  Challenge.of(design, win) else panic("it's a win")
-}
-
 test "a link goes to the oldest day like it, and only a better win changes par" {
   var mine = after_playing([with_a_spare])
   _ = mine.add(small)
-  expect mine.receive(sent(small, alone)) == 1
-  for later in [by_way_of_health, with_a_spare] { _ = mine.receive(sent(small, later)) }
+  expect mine.receive(won(small, small_win)) == 1
+  for later in [by_way_of_health, with_a_spare] { _ = mine.receive(won(small, later)) }
   day = mine.days[1]
-  expect day.win == alone and day.tapes == with_a_spare and day.stars() == 2
+  expect day.win == small_win and day.tapes == with_a_spare and day.stars() == 2
   expect mine.days.size == 2 and mine.days[2].par() is none
 }
 
 test "a link whose day differs at all adds it, with no recordings or stars" {
-  var mine = after_playing([alone]), design = small
+  var mine = after_playing([small_win]), design = small
   match each(0..3) {
     0 => design.title = "My Day"
     1 => design.level.tourists[0].name = "Abe"
     else => design.level.windows[5].opens = 1
   }
 
-  expect mine.receive(sent(design, alone)) == 2
-  expect mine.days[2] == MyDay { design, tapes: blank_tapes(), win: alone }
+  expect mine.receive(won(design, small_win)) == 2
+  expect mine.days[2] == MyDay { design, tapes: blank_tapes(), win: small_win }
 }
 
 test "a link's win outlasts a new name, and no other change" {
   var mine = MyDays(), design = small
-  _ = mine.receive(sent(small, alone))
+  _ = mine.receive(won(small, small_win))
   design.level.tourists[0].name = "Zoë"
   mine.revise(1, design)
   expect mine.days[1].par() == 1 and mine.days[1].stars() == 0
@@ -120,7 +120,7 @@ type Event = play(u8) | retime(u8) | rename | regroup | hear(u8) | reload
 test "whatever happens to a day, par and stars agree with a list of the wins that count" (
   events: List<Event>,
 ) {
-  versions = [blank_tapes(), alone, by_way_of_health, with_a_spare]
+  versions = [blank_tapes(), small_win, by_way_of_health, with_a_spare]
   var mine = after_playing([]), design = small, tapes = blank_tapes()
 
   // Each win, in the order seen, and whether it was your own.

@@ -1,8 +1,8 @@
-import ./solutions { solution }
+import ./samples { full_solution }
 
 test "the best result outlasts a worse win, and starting over" {
   var progress = Progress {}
-  var game = Game(:monday, solution(:monday) + List.filled(6, Tape {}), 2)
+  var game = Game(:monday, full_solution(:monday), 2)
   game.send(:queue(:exit))
   progress.note(game)
   expect progress.best(:monday) == 3

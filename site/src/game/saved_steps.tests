@@ -1,7 +1,7 @@
 import ./days { Day }
 import ./game { Game, blank_tapes, max_selves }
 import ./progress
-import ./saves { reopened }
+import ./samples { reopened }
 
 // Ada's papers have been collected, and a turn at Photo has been undone.
 fn one_each_way() -> Game {

@@ -1,12 +1,10 @@
 import json { RawJson }
 import ../rules/tape { Action }
-import ./challenge { full_solution, recorded, see_ada_off }
 import ./design { Design }
 import ./game { blank_tapes, max_selves }
 import ./progress { Record }
 import ./salvage
-
-pub fn reopened(week: Progress, day: Day) -> Game { Saves { week }.game(:week(day)) }
+import ./samples { full_solution, reopened, small, small_win }
 
 test "whatever was saved, the day opens" (first: Tape, second: Tape, you: Int) {
   tapes = [first, second] + List.filled(6, Tape {})
@@ -97,8 +95,7 @@ test "whatever is wrong within one of my days, the others are read as they were 
   set_time_limit(120s)
   var mine = MyDays()
   for title in ["First", "Second", "Third"] {
-    design = Design { ..Design.starter(), title }
-    mine.note(mine.add(design), 0, recorded(design.level, [see_ada_off]), 0)
+    mine.note(mine.add(Design { ..small, title }), 0, small_win, 0)
   }
 
   id = each(1..=3)

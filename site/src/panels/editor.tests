@@ -1,9 +1,9 @@
 import json
 import test_tabs { BrowserTab, css }
-import ../game/challenge { recorded, see_ada_off }
 import ../game/design { Design }
 import ../game/game { blank_tapes }
 import ../game/my_days { MyDay, MyDays }
+import ../game/samples { recorded, small_errands }
 import ../rules/level { Tourist }
 import ../player {
   click_through, lane_of, make_small_day, open_another_tab, open_day, open_game, open_my_days,
@@ -241,7 +241,7 @@ fn open_two_editors() -> (BrowserTab, BrowserTab) {
   var design = Design.starter(), mine = MyDays()
   design.level.tourists.push(Tourist { name: "Bruno", arrives: 0, wants: [:photo] })
   id = mine.add(design)
-  win = recorded(design.level, [see_ada_off + [:visit(1), :queue(:photo), :visit(1)]])
+  win = recorded(design.level, [small_errands + [:visit(1), :queue(:photo), :visit(1)]])
   for tapes in [win, blank_tapes()] { mine.note(id, 0, tapes, 0) }
   first = open_with_days([])
   first.store(:local, "my_days", json.encode(mine))

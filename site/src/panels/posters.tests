@@ -1,6 +1,6 @@
 import test_tabs { BrowserTab, css, open_tab, wait }
-import ../game/challenge { full_solution }
 import ../game/progress { Progress }
+import ../game/samples { full_solution }
 import ../game/solutions { script }
 import ../player { click_through, open_day, open_game, open_save, see_ada_off, text_of }
 

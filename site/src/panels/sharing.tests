@@ -1,6 +1,6 @@
 import test_tabs { BrowserTab, css, open_blank_tab }
-import ../game/challenge { recorded }
 import ../game/design { Design }
+import ../game/samples { small_win }
 import ../player {
   click_through, lane_of, make_small_day, open_day, open_game, open_my_days, open_with_days,
   see_ada_off, standing, text_of, win_small_day,
@@ -28,9 +28,7 @@ fn open_as_friend(address: Str) -> BrowserTab {
 }
 
 // A link to this day, with the recording that wins the small day.
-fn link_to(day: Design) -> Text {
-  "/#{link.forge(day, recorded(Design.starter().level, [challenge.see_ada_off]))}"
-}
+fn link_to(day: Design) -> Text { "/#{link.forge(day, small_win)}" }
 
 fn count_days(tab: BrowserTab) -> Int {
   open_my_days(tab)
