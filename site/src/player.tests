@@ -5,6 +5,7 @@ import ./game/days { Day }
 import ./game/design { Design }
 import ./game/my_days { MyDays }
 import ./game/progress { Progress }
+import ./game/solutions { script }
 
 pub fn open_game() -> BrowserTab {
   tab = open_tab("/")
@@ -16,25 +17,28 @@ pub fn open_game() -> BrowserTab {
   tab
 }
 
-// Opens the game in a browser that has only this saved.
-pub fn open_save(progress: Progress) -> BrowserTab {
-  tab = open_blank_tab()
+// Loads the page in a blank tab, with the sound off and few frames, as `open_game` has it.
+pub fn load(tab: BrowserTab, address: Str) {
   tab.store(:local, "sound", "false")
-  tab.store(:local, "progress", json.encode(progress))
-  tab.visit("/")
+  tab.visit(address)
   tab.set_frame_rate(4)
+}
+
+// Opens the game in a browser that has only this saved.
+fn open_with(key: Str, text: Str) -> BrowserTab {
+  tab = open_blank_tab()
+  tab.store(:local, key, text)
+  load(tab, "/")
   tab
 }
 
-// Opens the game at My days, in a browser that has just these.
+pub fn open_save(week: Progress) -> BrowserTab { open_with("progress", json.encode(week)) }
+
+// Opens the game at My days, which has just these.
 pub fn open_with_days(designs: [Design]) -> BrowserTab {
   var mine = MyDays()
   for design in designs { _ = mine.add(design) }
-  tab = open_blank_tab()
-  tab.store(:local, "sound", "false")
-  tab.store(:local, "my_days", json.encode(mine))
-  tab.visit("/")
-  tab.set_frame_rate(4)
+  tab = open_with("my_days", json.encode(mine))
   open_my_days(tab)
   tab
 }
@@ -66,6 +70,10 @@ pub fn saved_progress(tab: BrowserTab) -> Progress {
   json.decode<Progress>(tab.stored(:local, "progress") else "")
 }
 
+pub fn saved_my_days(tab: BrowserTab) -> MyDays {
+  json.decode<MyDays>(tab.stored(:local, "my_days") else "")
+}
+
 // Waits until the clock has stopped.
 pub fn settle(tab: BrowserTab) {
   while tab.is_visible("Pause") { wait(1s) }
@@ -78,6 +86,17 @@ pub fn click_through(tab: BrowserTab, labels: [Str]) {
   }
 }
 
+// Clicks Undo or Redo until it's disabled, and returns how many times it worked.
+pub fn use_up(tab: BrowserTab, button: Str) -> Int {
+  var clicks = 0
+  while not tab.is_disabled(button) {
+    tab.click(button)
+    clicks += 1
+  }
+
+  clicks
+}
+
 pub fn text_of(tab: BrowserTab, selector: Str) -> Text { tab.texts(css(selector)).join(" | ") }
 
 pub fn lane_of(tab: BrowserTab, number: Int) -> List<Text> {
@@ -88,14 +107,39 @@ pub fn lane_of(tab: BrowserTab, number: Int) -> List<Text> {
   )
 }
 
+// These are the two selves' parts in winning Monday.
 pub fn see_ada_off(tab: BrowserTab) {
   click_through(tab, ["Go to Ada", "Queue at Photo", "Queue at Passport", "Go to Ada"])
 }
 
-pub fn win_monday(tab: BrowserTab) {
+pub fn see_bruno_off(tab: BrowserTab) {
+  click_through(tab, ["Go to Bruno", "Queue at Photo", "Queue at Passport", "Queue at Visa"])
+  click_through(tab, ["Go to Bruno"])
+}
+
+pub fn reach_mondays_finale(tab: BrowserTab) {
   see_ada_off(tab)
-  click_through(tab, ["End this minute", "Go to Bruno", "Queue at Photo", "Queue at Passport"])
-  click_through(tab, ["Queue at Visa", "Go to Bruno", "Keep tinkering"])
+  click_through(tab, ["End this minute"])
+  see_bruno_off(tab)
+}
+
+pub fn win_monday(tab: BrowserTab) {
+  reach_mondays_finale(tab)
+  click_through(tab, ["Keep tinkering"])
+}
+
+pub fn click_solution(tab: BrowserTab, day: Day) {
+  for who, moves in script(day) {
+    if who > 0 { click_through(tab, ["End this minute"]) }
+    for move in moves {
+      match move {
+        :visit(tourist) => click_through(tab, ["Go to {day.level().tourists[tourist].name}"])
+        :queue(window) => click_through(tab, ["Queue at {window.title}"])
+        :meet(other) => click_through(tab, ["Pass papers with No. {other + 1}"])
+        :wait_until(second) => tab.type("Time", "{second}")
+      }
+    }
+  }
 }
 
 pub fn open_day(tab: BrowserTab, day: Day) {

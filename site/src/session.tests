@@ -7,6 +7,7 @@ import ./game/progress { Progress }
 import ./game/samples { full_solution, reopened }
 import ./player {
   click_through, lane_of, open_game, open_save, saved_progress, see_ada_off, settle, text_of,
+  use_up, win_monday,
 }
 
 with test_tabs
@@ -59,9 +60,8 @@ test "what there was no room to save outlasts another tab's save of a different 
 
 test "Undo brings back a win that was started over, after a look at another day or a reload" {
   tab = open_game()
-  see_ada_off(tab)
-  click_through(tab, ["End this minute", "Go to Bruno", "Queue at Photo", "Queue at Passport"])
-  click_through(tab, ["Queue at Visa", "Go to Bruno", "Keep tinkering", "Start over"])
+  win_monday(tab)
+  click_through(tab, ["Start over"])
   if each(true, false) {
     for day in [Day.tuesday, :monday] { player.open_day(tab, day) }
   } else {
@@ -86,17 +86,6 @@ test "Redo outlasts a reload" {
   tab.click("Redo")
   expect text_of(tab, ".time") == "0:31" and tab.count(css(".passenger")) == 1
   expect tab.is_disabled("Redo")
-}
-
-// Clicks Undo or Redo until it's disabled, and returns how many times it worked.
-fn use_up(tab: BrowserTab, button: Str) -> Int {
-  var clicks = 0
-  while not tab.is_disabled(button) {
-    tab.click(button)
-    clicks += 1
-  }
-
-  clicks
 }
 
 test "every step outlasts a change of day, and 20 each way outlast a reload" {

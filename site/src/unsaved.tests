@@ -1,13 +1,11 @@
-import json
 import random
 import test_tabs { BrowserTab, css }
 import ./game/days { DayKey }
 import ./game/design { Design }
-import ./game/my_days { MyDays }
 import ./game/saves { Saves }
 import ./player {
   click_through, lane_of, make_small_day, open_another_tab, open_day, open_game, open_my_days,
-  open_with_days, saved_progress, standing, text_of, win_monday, win_small_day,
+  open_with_days, saved_my_days, saved_progress, standing, text_of, win_monday, win_small_day,
 }
 
 with test_tabs
@@ -131,8 +129,7 @@ fn take_a_turn(tab: BrowserTab, day: DayKey) {
 }
 
 fn turns_saved(tab: BrowserTab) -> List<List<Int>> {
-  mine = json.decode<MyDays>(tab.stored(:local, "my_days") else "")
-  saves = Saves { week: saved_progress(tab), mine }
+  saves = Saves { week: saved_progress(tab), mine: saved_my_days(tab) }
   own_days.map(days => days.map(day => {
     saves.game(day).tapes[0].actions.count(action => action is :step_up(_, _))
   }))

@@ -7,7 +7,7 @@ import ../game/samples { recorded, small_errands }
 import ../rules/level { Tourist }
 import ../player {
   click_through, lane_of, make_small_day, open_another_tab, open_day, open_game, open_my_days,
-  open_with_days, standing, text_of, win_small_day,
+  open_with_days, saved_my_days, standing, text_of, win_small_day,
 }
 
 with test_tabs
@@ -250,9 +250,7 @@ fn open_two_editors() -> (BrowserTab, BrowserTab) {
   (first, second)
 }
 
-fn saved_day(tab: BrowserTab) -> MyDay {
-  json.decode<MyDays>(tab.stored(:local, "my_days") else "").days[1]
-}
+fn saved_day(tab: BrowserTab) -> MyDay { saved_my_days(tab).days[1] }
 
 const their_edits: List<(Text, Text?)> = [
   ("Title", "Theirs"),

@@ -1,28 +1,15 @@
 import test_tabs { BrowserTab, css, open_tab, wait }
 import ../game/progress { Progress }
 import ../game/samples { full_solution }
-import ../game/solutions { script }
-import ../player { click_through, open_day, open_game, open_save, see_ada_off, text_of }
+import ../player {
+  click_solution, click_through, open_day, open_game, open_save, reach_mondays_finale, text_of,
+}
 
 with test_tabs
 
 fn win(tab: BrowserTab, day: Day) {
   open_day(tab, day)
   click_solution(tab, day)
-}
-
-pub fn click_solution(tab: BrowserTab, day: Day) {
-  for who, moves in script(day) {
-    if who > 0 { click_through(tab, ["End this minute"]) }
-    for move in moves {
-      match move {
-        :visit(tourist) => click_through(tab, ["Go to {day.level().tourists[tourist].name}"])
-        :queue(window) => click_through(tab, ["Queue at {window.title}"])
-        :meet(other) => click_through(tab, ["Pass papers with No. {other + 1}"])
-        :wait_until(second) => tab.type("Time", "{second}")
-      }
-    }
-  }
 }
 
 test "only someone who hasn't played yet is welcomed" {
@@ -66,9 +53,7 @@ test "handing papers to a place-holder and taking them back is two handovers" {
 test "a wasted self costs a star, and erasing it wins the star back" {
   tab = open_game()
   click_through(tab, ["Queue at Exit", "End this minute"])
-  see_ada_off(tab)
-  click_through(tab, ["End this minute", "Go to Bruno", "Queue at Photo", "Queue at Passport"])
-  click_through(tab, ["Queue at Visa", "Go to Bruno"])
+  reach_mondays_finale(tab)
   expect text_of(tab, ".verdict") == "Monday took 3 selves, and it can be done with 2."
   expect tab.count(css(".seal .earned")) == 2
   click_through(tab, ["Keep tinkering", "Play as No. 1", "Erase No. 1", "Play it back"])

@@ -2,10 +2,9 @@ import test_tabs { BrowserTab, css, open_blank_tab }
 import ../game/design { Design }
 import ../game/samples { small_win }
 import ../player {
-  click_through, lane_of, make_small_day, open_day, open_game, open_my_days, open_with_days,
-  see_ada_off, standing, text_of, win_small_day,
+  click_solution, click_through, lane_of, load, make_small_day, open_day, open_game, open_my_days,
+  open_with_days, see_ada_off, standing, text_of, win_small_day,
 }
-import ./posters { click_solution }
 
 with test_tabs
 
@@ -21,9 +20,7 @@ fn link_of(tab: BrowserTab) -> Text {
 
 fn open_as_friend(address: Str) -> BrowserTab {
   tab = open_blank_tab(browser: "friend")
-  tab.store(:local, "sound", "false")
-  tab.visit(address)
-  tab.set_frame_rate(4)
+  load(tab, address)
   tab
 }
 

@@ -2,7 +2,7 @@ import test_tabs { BrowserTab, css }
 import ../game/days { Day }
 import ../game/design { Design }
 import ../player {
-  click_through, open_day, open_game, open_with_days, see_ada_off, settle, text_of,
+  click_through, open_day, open_game, open_with_days, see_ada_off, settle, text_of, win_monday,
 }
 
 with test_tabs
@@ -57,9 +57,7 @@ test "the forecast of a handover goes when Undo makes you that self" {
 test "nothing is forecast once the pointer and the focus have left the hall" {
   set_time_limit(120s)
   tab = open_game()
-  see_ada_off(tab)
-  click_through(tab, ["End this minute", "Go to Bruno", "Queue at Photo", "Queue at Passport"])
-  click_through(tab, ["Queue at Visa", "Go to Bruno", "Keep tinkering"])
+  win_monday(tab)
   target = each("Queue at Exit", "Go to Ada", "Pass papers with No. 1")
   if each(true, false) { tab.hover(target) } else { tab.focus(target) }
 

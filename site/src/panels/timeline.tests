@@ -1,5 +1,7 @@
 import test_tabs { BrowserTab, css, open_blank_tab }
-import ../player { click_through, lane_of, open_day, open_game, see_ada_off, text_of }
+import ../player {
+  click_through, lane_of, load, open_day, open_game, see_ada_off, see_bruno_off, text_of,
+}
 
 with test_tabs
 
@@ -67,8 +69,8 @@ test "an earlier self can be taken over, and a later one that relied on it is fl
 test "a self who took on too much can be stopped short at its flag" {
   tab = open_game()
   see_ada_off(tab)
-  click_through(tab, ["Go to Bruno", "Queue at Photo", "End this minute", "Go to Bruno"])
-  click_through(tab, ["Queue at Photo", "Queue at Passport", "Queue at Visa", "Go to Bruno"])
+  click_through(tab, ["Go to Bruno", "Queue at Photo", "End this minute"])
+  see_bruno_off(tab)
   expect text_of(tab, ".fate") == "Aboard by 0:31 | Aboard by 0:51"
   expect text_of(tab, ".flags li:first-child")
     == "0:32 No. 1 can't collect Bruno's papers: No. 2 has them."
@@ -154,9 +156,7 @@ fn open_phone() -> BrowserTab {
   tab = open_blank_tab()
   tab.add_touch_screen()
   tab.resize(390, 700)
-  tab.store(:local, "sound", "false")
-  tab.visit("/")
-  tab.set_frame_rate(4)
+  load(tab, "/")
   tab.click("Get in line")
   see_ada_off(tab)
   tab.scroll_by(css(".pad"), 0.0, 460.0)

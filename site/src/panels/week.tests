@@ -1,5 +1,7 @@
 import test_tabs { BrowserTab, css, wait }
-import ../player { click_through, lane_of, open_day, open_game, see_ada_off, settle, text_of }
+import ../player {
+  click_through, lane_of, open_day, open_game, see_ada_off, settle, text_of, win_monday,
+}
 
 with test_tabs
 
@@ -79,9 +81,8 @@ test "removing a spare self earns the star at once, and is one step that outlast
   set_time_limit(120s)
   tab = open_game()
   click_through(tab, ["Queue at Health", "End this minute"])
-  see_ada_off(tab)
-  click_through(tab, ["End this minute", "Go to Bruno", "Queue at Photo", "Queue at Passport"])
-  click_through(tab, ["Queue at Visa", "Go to Bruno", "Keep tinkering", "Play as No. 1"])
+  win_monday(tab)
+  click_through(tab, ["Play as No. 1"])
   expect tab.count(css(".earned")) == 2
   lanes = [1, 2, 3].map(number => lane_of(tab, number))
   tab.type("Time", "20")
