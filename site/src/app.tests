@@ -117,7 +117,7 @@ test "clicking about at random breaks nothing" {
   tab.run_random_steps(60)
 }
 
-test "nor does it among my days, or in the editor" {
+test "clicking about at random among my days, or in the editor, breaks nothing" {
   set_time_limit(120s)
   tab = player.open_with_days([Design.starter(), Design.remix(:friday)])
   tab.click(each("Play My day", "Edit Friday"))

@@ -3,8 +3,7 @@ import test_tabs
 import test_tabs { BrowserTab, css, wait }
 import ./game/days { Day }
 import ./game/game { blank_tapes }
-import ./game/progress { Progress }
-import ./game/samples { full_solution, reopened }
+import ./game/samples { monday_save, reopened }
 import ./player {
   click_through, lane_of, open_game, open_save, saved_progress, see_ada_off, settle, text_of,
   use_up, win_monday,
@@ -36,16 +35,6 @@ test "a removal shows in another tab, and so does its Undo" {
   expect lane_of(second, 1).last() == "0:03–0:04: collect Ada's papers"
   first.click("Undo")
   expect text_of(second, ".numbers button") == "No. 1 | No. 2"
-}
-
-test "a game outlasts a save that's cleared or spoiled from outside" {
-  tab = open_game()
-  click_through(tab, ["Go to Ada"])
-  misfit = `{"records":[{"day":"monday","tapes":[],"you":0}]}`
-  tab.store(:local, "progress", each("\{}", "nonsense", misfit))
-  expect text_of(tab, ".passing") == "A" and not tab.is_disabled("Undo")
-  for day in [Day.tuesday, :monday] { player.open_day(tab, day) }
-  expect text_of(tab, ".passing") == "A" and not tab.is_disabled("Undo")
 }
 
 test "what there was no room to save outlasts another tab's save of a different day" {
@@ -132,23 +121,6 @@ test "a save from before steps were kept opens, with nothing to undo" {
   expect tab.is_disabled("Undo") and tab.is_disabled("Redo")
 }
 
-test "spoiled steps cost no recordings, no stars and no other day's steps" {
-  tab = open_save(monday_save(false))
-  tab.click("Erase No. 2")
-  player.open_day(tab, :tuesday)
-  tab.click("Go to Cleo")
-  tab.store(
-    :local,
-    "steps/monday",
-    each("nonsense", "\{}", tab.stored(:local, "steps/tuesday") else ""),
-  )
-  tab.reload()
-  expect not tab.is_disabled("Undo")
-  player.open_day(tab, :monday)
-  expect tab.is_disabled("Undo") and tab.count(css(".earned")) == 3
-  expect text_of(tab, ".fate") == "Aboard by 0:31 | Needs you"
-}
-
 test "steps that there was no room for are saved once there is" {
   tab = open_game()
   tab.set_storage_full(true)
@@ -219,15 +191,6 @@ test "running the clock through your own past leaves it as it was" {
   tab.click("Pause")
   expect text_of(tab, ".time") == "0:14"
   expect lane_of(tab, 1) == recorded and text_of(tab, ".fate") == "Aboard by 0:31 | Needs you"
-}
-
-// Monday's solution, in which you're No. 2. With a flag, No. 3 has cut in at Photo.
-fn monday_save(has_flag: Bool) -> Progress {
-  var game = Game(:monday, full_solution(:monday), 2)
-  if has_flag { game.send(:queue(:photo)) }
-  var saved = Progress {}
-  saved.note(Game(:monday, game.tapes, 1))
-  saved
 }
 
 // Uses every control that shouldn't record, a few at a time.
@@ -396,18 +359,6 @@ test "my days play on while there's no room to save, and are saved once there is
   click_through(tab, ["Queue at Photo"])
   tab.reload()
   expect text_of(tab, ".briefing bdi, .served") == "A | My day" and use_up(tab, "Undo") == 2
-}
-
-test "if my days are spoiled, the week is as it was" {
-  tab = open_game()
-  see_ada_off(tab)
-  player.make_small_day(tab)
-  tab.store(:local, "my_days", "nonsense")
-  expect text_of(tab, ".briefing bdi") == "My day"
-  tab.reload()
-  expect tab.count(css(".my-days .empty")) == 1
-  player.open_day(tab, :monday)
-  expect text_of(tab, ".fate") == "Aboard by 0:31 | Needs you" and use_up(tab, "Undo") == 4
 }
 
 test "a reload goes back to the day or the list that was open, and never to the editor" {

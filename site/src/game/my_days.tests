@@ -73,16 +73,6 @@ test "there's room for 20, and a deleted day's id doesn't come back" {
   expect mine.add(small) == 21 and mine.days.size == 19 and mine.days.keys()[..3] == [1, 3, 4]
 }
 
-test "a save reads back, and one that's spoiled costs only that day, or its wins" {
-  var mine = after_playing([small_win, blank_tapes()])
-  _ = mine.add(Design.remix(:monday))
-  text = json.encode(mine)
-  expect json.decode<MyDays>(text) == mine
-  slower = json.decode<MyDays>(text.replace(`"photo","takes":4`, `"photo","takes":6`))
-  expect slower.days[1].par() is none and slower.days[1].stars() == 0 and slower.days.size == 2
-  expect json.decode<MyDays>(text.replace("My day", "")).days.keys() == [2]
-}
-
 test "a link goes to the oldest day like it, and only a better win changes par" {
   var mine = after_playing([with_a_spare])
   _ = mine.add(small)

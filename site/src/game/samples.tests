@@ -43,3 +43,12 @@ pub fn won(design: Design, win: List<Tape>) -> Challenge {
 }
 
 pub fn reopened(week: Progress, day: Day) -> Game { Saves { week }.game(:week(day)) }
+
+// Monday's solution, in which you're No. 2. With a flag, No. 3 has cut in at Photo.
+pub fn monday_save(has_flag: Bool) -> Progress {
+  var game = Game(:monday, full_solution(:monday), 2)
+  if has_flag { game.send(:queue(:photo)) }
+  var saved = Progress {}
+  saved.note(Game(:monday, game.tapes, 1))
+  saved
+}

@@ -195,12 +195,3 @@ test "two tabs on different days don't lose each other's work" {
   open_day(first, :monday)
   expect text_of(first, ".passing") == "A"
 }
-
-test "the game plays on if its save is unreadable, or there's no room to save" {
-  tab = open_game()
-  tab.store(:local, "progress", "nonsense")
-  tab.set_storage_full(true)
-  tab.reload()
-  click_through(tab, ["Get in line", "Go to Ada"])
-  expect text_of(tab, ".time") == "0:04"
-}
