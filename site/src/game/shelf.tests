@@ -14,7 +14,8 @@ fn Browser.new() -> Browser {
   Browser { saves }
 }
 
-// This makes the calls that session.stet does, with no page to slow it down.
+// This makes the calls that saving.stet and `session.catch_up` do when there's room to save, with
+// no page to slow it down.
 type Tab { shelf: Shelf, play: Game }
 
 fn Tab.new(browser: Browser, day: DayKey) -> Tab {
@@ -24,9 +25,11 @@ fn Tab.new(browser: Browser, day: DayKey) -> Tab {
 
 fn Tab.save(edit self, edit browser: Browser) {
   @shelf.put(@play, browser.steps.get(@play.day))
-  match @play.day {
-    :week(_) => browser.saves.week.note(@play)
-    :mine(id, group) => browser.saves.mine.note(id, group, @play.tapes, @play.you)
+  if browser.saves.is_due(@play) {
+    match @play.day {
+      :week(_) => browser.saves.week.note(@play)
+      :mine(id, group) => browser.saves.mine.note(id, group, @play.tapes, @play.you)
+    }
   }
 
   @shelf.save((day, text) => {
@@ -37,7 +40,7 @@ fn Tab.save(edit self, edit browser: Browser) {
 
 fn Tab.hear(edit self, browser: Browser) {
   @shelf.catch_up(browser.saves)
-  if browser.saves.has_other_tapes(@play.day, @play.tapes) { @play = browser.saves.game(@play.day) }
+  @play = browser.saves.follow(@play) else panic("no day is deleted")
 }
 
 // Makes one step, which changes the recordings.
