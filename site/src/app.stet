@@ -10,7 +10,8 @@ import ./panels/editor { Editor }
 import ./panels/sharing { BrowserCopier, Copier }
 import ./panels/timeline { Timeline }
 import ./panels/stage { Stage }
-import ./panels/week { Briefing, Week }
+import ./panels/briefing { Briefing }
+import ./panels/week { Week }
 import ./game/game { Game }
 import ./panels/posters { Finale, Welcome }
 import ./keys

@@ -6,7 +6,7 @@ import ../game/words
 import ../saving
 import ../editing
 import ../screens
-import ./week { Stars }
+import ./stars { Stars }
 
 pub view DayList(mine: MyDays) {
   <section class="my-days panel" tabindex="-1">

@@ -1,5 +1,4 @@
 // The dialogs for someone who's stuck: the rules, and a solution to watch.
-import icons { Icon }
 import widgets/dialog { Dialog }
 import widgets/shortcuts
 import ../game/game { cast_of, max_selves }
@@ -8,6 +7,7 @@ import ../rules/level { Level }
 import ../rules/replay { Replay }
 import ../rules/tape { Tape }
 import ../scene/playback { Playback }
+import ./heading { Heading }
 import ./timeline { Schedule }
 
 pub view Help(on.close) {
@@ -65,13 +65,4 @@ pub view Solution(title: Str, level: Level, tapes: List<Tape>, on.close) {
     <Playback level={level} tapes={tapes}/>
     <Schedule level={level} replay={Replay(level, tapes)} cast={cast_of(tapes)}/>
   </Dialog>
-}
-
-pub view Heading(title: Str, on.close) {
-  <div class="heading">
-    <h2>{title}</h2>
-    <button class="ghost icon" aria-label="Close" on.click={on.close()}>
-      <Icon name={icons.x}/>
-    </button>
-  </div>
 }

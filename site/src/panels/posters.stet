@@ -1,7 +1,7 @@
 // The two screens that are mostly a playback: the welcome, and a day's finale.
 import ../game/days { Day }
 import ../game/game { Game }
-import ../game/score { stars }
+import ../game/score
 import ../game/solutions { solution }
 import ../game/tally { tally }
 import ../game/words
@@ -9,7 +9,7 @@ import ../scene/playback { Playback }
 import ../screens
 import ../session
 import ./sharing { CopyLink }
-import ./week { Stars }
+import ./stars { Stars }
 
 pub view Welcome() {
   <section class="poster panel">
@@ -36,7 +36,7 @@ pub view Finale(play: Game) {
 
   <section class="poster panel">
     <div class="ticket">
-      <p class="seal">"Cleared" <Stars count={stars(@par, play.selves_used())}/></p>
+      <p class="seal">"Cleared" <Stars count={score.stars(@par, play.selves_used())}/></p>
       <div class="story">
         <h2>"All aboard, and every customer was you."</h2>
         <p class="verdict">{verdict(@title, @par, play.selves_used())}</p>

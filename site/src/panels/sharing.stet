@@ -7,7 +7,7 @@ import widgets/toasts
 import ../game/link
 import ../game/my_days { MyDay }
 import ../editing
-import ./help { Heading }
+import ./heading { Heading }
 
 // The clipboard is behind a port of the page's own, so that a test can have it refuse.
 pub port Copier {
