@@ -17,7 +17,10 @@ pub fn point_away_from(errand: Errand) {
   if @aim == errand { @aim = none }
 }
 
-// The second half of a double click is ignored, since it would hand papers straight back.
 pub fn click(errand: Errand, event: PointerEvent) {
-  if event.click_count < 2 { session.send(errand) }
+  if is_first_click(event) { session.send(errand) }
 }
+
+// The second half of a double click is ignored wherever it would act on something new. It would
+// hand papers straight back, remove another self, or cut at the flag that has moved up the list.
+pub fn is_first_click(event: PointerEvent) -> Bool { event.click_count < 2 }

@@ -1,5 +1,6 @@
 // The game that's being played in this tab, and all that changes it.
 import widgets/toasts
+import ./frames { each_frame }
 import ./game/days { DayKey }
 import ./game/game { Game }
 import ./game/my_days { MyDay }
@@ -93,12 +94,5 @@ pub fn redo() { @play.redo() }
 task keep_time {
   run while @is_showing and @play.phase != :paused and @play.phase != :won
 
-  var last_frame = await Window.next_frame()
-  loop {
-    now = await Window.next_frame()
-
-    // A hidden tab gets no frames, so a long gap counts as a short one.
-    @play.advance(min(now - last_frame, 250.0) / 1000.0)
-    last_frame = now
-  }
+  await each_frame(seconds => @play.advance(seconds))
 }

@@ -1,6 +1,6 @@
 // One day's play: the tapes so far, which self you are, and what the clock is doing.
 import ../rules/errands { Errand }
-import ../rules/level { Level, minute }
+import ../rules/level { Level, minute, second_of }
 import ../rules/papers { Holder }
 import ../rules/replay { Replay }
 import ../rules/tape { Action, Tape }
@@ -81,7 +81,7 @@ pub fn Game.on(
   game
 }
 
-pub fn Game.second(self) -> Int { @clock.floor().to_int_clamped(0, minute) }
+pub fn Game.second(self) -> Int { second_of(@clock) }
 
 pub fn Game.is_solved(self) -> Bool {
   claim result == Replay(@level, @tapes).is_success(@level)

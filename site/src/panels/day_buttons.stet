@@ -1,6 +1,7 @@
 // The buttons under a day's briefing: Erase, Remove, Start over and Show me.
 import ../game/game { Game }
 import ../game/words
+import ../pointer
 import ../saving
 import ../session
 import ./help { Solution }
@@ -23,11 +24,10 @@ pub view DayButtons(play: Game) {
     >
       "Erase {words.number(play.you)}"
     </button>
-    // The second half of a double click is ignored, since it would remove another self.
     <button
       class="small"
       disabled={not play.can_remove_you()}
-      on.click={if event.click_count < 2 { session.remove_you() }}
+      on.click={if pointer.is_first_click(event) { session.remove_you() }}
     >
       "Remove {words.number(play.you)}"
     </button>

@@ -4,6 +4,7 @@ import ../game/words
 import ../rules/level { Level }
 import ../rules/replay { Replay }
 import ../rules/station { Station }
+import ../pointer
 import ../scene/figures { TouristHead, look_of }
 import ../session
 
@@ -24,7 +25,7 @@ pub view Flags(level: Level, replay: Replay) {
             class="ghost icon small"
             aria-label={cutting}
             data-tip={cutting}
-            on.click={if event.click_count < 2 { session.cut(flag.who, flag.second) }}
+            on.click={if pointer.is_first_click(event) { session.cut(flag.who, flag.second) }}
           >
             <Icon name={icons.scissors}/>
           </button>

@@ -78,6 +78,20 @@ test "a self who took on too much can be stopped short at its flag" {
   expect text_of(tab, ".verdict") == "Monday took 2 selves, which is par."
 }
 
+test "a double click on the scissors cuts only one recording" {
+  set_time_limit(120s)
+  tab = open_game()
+  for (second, window) in [("5", "Photo"), ("12", "Health")] {
+    tab.type("Time", second)
+    click_through(tab, ["Queue at {window}", "End this minute"])
+  }
+
+  click_through(tab, ["Queue at Photo", "Queue at Health"])
+  expect text_of(tab, ".flags li b") == "0:08 | 0:16"
+  tab.double_click("Cut No. 1's recording before 0:08")
+  expect text_of(tab, ".flags li b") == "0:16"
+}
+
 test "a place-holder who is handed papers that can't be stamped is flagged, with the cause" {
   tab = open_game()
   open_day(tab, :wednesday)

@@ -5,6 +5,9 @@ import ./papers { Stamp }
 // The train leaves after this many seconds.
 pub const minute = 60
 
+// The whole second that a running clock shows.
+pub fn second_of(clock: F64) -> Int { clock.floor().to_int_clamped(0, minute) }
+
 // The hall is measured in the units that it's drawn in.
 pub const hall_width = 1200
 const window_gap = 200

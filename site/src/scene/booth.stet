@@ -1,10 +1,9 @@
 // One of the six windows, with its sign, its clerk and its hours.
 import ../game/words
-import ../rules/level { Hours, Level, minute }
+import ../rules/level { Hours, Level, minute, second_of }
 import ../rules/papers { Stamp }
 import ../rules/replay { Replay }
 import ./figures { Face }
-import ./layout { second_of }
 import ./stamp_mark { StampMark }
 
 pub view Booth(level: Level, replay: Replay, clock: F64, window: Stamp) {

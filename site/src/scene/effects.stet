@@ -1,7 +1,6 @@
 // What's drawn over the hall for a moment: a stamp as it lands, and a flag as it's raised.
-import ../rules/level { Level }
+import ../rules/level { Level, second_of }
 import ../rules/replay { Replay }
-import ./layout { second_of }
 
 pub view FreshStamps(level: Level, replay: Replay, clock: F64) {
   live second = second_of(clock)

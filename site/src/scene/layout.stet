@@ -1,6 +1,6 @@
 // Where everything is drawn. The rules move in whole seconds, and this glides between them.
 import math { tau }
-import ../rules/level { Level, Place, hall_width, minute }
+import ../rules/level { Level, Place, hall_width, minute, second_of }
 import ../rules/replay { Replay }
 
 pub const hall_height = 670
@@ -23,8 +23,6 @@ fn Point.toward(self, other: Point, share: F64) -> Point {
   part = share.clamp(0.0, 1.0)
   @moved((other.x - @x) * part, (other.y - @y) * part)
 }
-
-pub fn second_of(clock: F64) -> Int { clock.floor().to_int_clamped(0, minute) }
 
 pub fn place_point(level: Level, place: Place) -> Point {
   y = match place {

@@ -1,10 +1,10 @@
 // The tourists on the platform, and the train that they're trying to catch.
 import unicode
 import ../game/words
-import ../rules/level { Level, hall_width, minute }
+import ../rules/level { Level, hall_width, minute, second_of }
 import ../rules/replay { Replay }
 import ./figures { TouristHead, Traveler, look_of }
-import ./layout { platform_y, second_of }
+import ./layout { platform_y }
 import ./stamp_mark { StampMark }
 
 pub view Platform(level: Level, replay: Replay, clock: F64) {

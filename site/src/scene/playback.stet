@@ -1,6 +1,6 @@
+import ../frames { each_frame }
 import ../game/words
-import ./layout { second_of }
-import ../rules/level { Level }
+import ../rules/level { Level, second_of }
 import ../rules/replay { Replay }
 import ../rules/tape { Tape }
 import ../game/game { cast_of, train_gone }
@@ -16,16 +16,7 @@ pub view Playback(level: Level, tapes: List<Tape>, start: F64 = 0.0, has_sound: 
   live replay = Replay(level, tapes)
   live cast = cast_of(tapes)
 
-  task play {
-    var last_frame = await Window.next_frame()
-    loop {
-      now = await Window.next_frame()
-
-      // A hidden tab gets no frames, so a long gap counts as a short one.
-      @elapsed += min(now - last_frame, 250.0) / 1000.0 * speed
-      last_frame = now
-    }
-  }
+  task play { await each_frame(seconds => @elapsed += seconds * speed) }
 
   <div class="playback">
     <Scene level={level} replay={@replay} clock={@clock} cast={@cast} you={none}/>

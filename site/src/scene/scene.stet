@@ -1,12 +1,12 @@
 // The whole hall at one instant of a replay.
-import ../rules/level { Level, hall_width }
+import ../rules/level { Level, hall_width, second_of }
 import ../rules/papers { Stamp }
 import ../rules/replay { Replay }
 import ./booth { Booth }
 import ./effects { FreshStamps, Pennant }
 import ./platform { Crowd, Platform, Train }
 import ./figures { Booklet, Guide }
-import ./layout { Team, hall_height, second_of }
+import ./layout { Team, hall_height }
 
 // `you` is the self that's being played, and the rest are drawn as echoes. With none, all are you.
 pub view Scene(level: Level, replay: Replay, clock: F64, cast: [Int], you: Int?) {
