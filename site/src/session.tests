@@ -37,16 +37,6 @@ test "a removal shows in another tab, and so does its Undo" {
   expect text_of(second, ".numbers button") == "No. 1 | No. 2"
 }
 
-test "what there was no room to save outlasts another tab's save of a different day" {
-  (full, other) = (open_game(), open_game())
-  full.set_storage_full(true)
-  click_through(full, ["Go to Ada"])
-  full.set_storage_full(false)
-  player.open_day(other, :tuesday)
-  click_through(other, ["Go to Cleo"])
-  expect text_of(full, ".passing") == "A"
-}
-
 test "Undo brings back a win that was started over, after a look at another day or a reload" {
   tab = open_game()
   win_monday(tab)
@@ -119,28 +109,6 @@ test "a save from before steps were kept opens, with nothing to undo" {
   tab.reload()
   expect text_of(tab, ".passing") == "B" and tab.count(css(".earned")) == 3
   expect tab.is_disabled("Undo") and tab.is_disabled("Redo")
-}
-
-test "steps that there was no room for are saved once there is" {
-  tab = open_game()
-  tab.set_storage_full(true)
-  tab.click("Go to Ada")
-  tab.set_storage_full(false)
-  player.open_day(tab, :tuesday)
-  tab.reload()
-  player.open_day(tab, :monday)
-  expect use_up(tab, "Undo") == 1
-}
-
-test "a tab whose recordings can't be saved doesn't save over another's steps" {
-  (full, other) = (open_game(), open_game())
-  full.set_storage_full(true)
-  click_through(full, ["Go to Ada"])
-  full.set_storage_full(false)
-  click_through(other, ["Go to Bruno"])
-  full.click("Undo")
-  other.reload()
-  expect text_of(other, ".passing") == "B" and use_up(other, "Undo") == 1
 }
 
 test "each day has an Undo and a Redo of its own" {
@@ -348,17 +316,6 @@ test "a save from before there were days of my own opens, with its steps" {
   tab.visit("/")
   expect text_of(tab, ".passing") == "C" and tab.count(css(".earned")) == 3
   expect use_up(tab, "Undo") == 1 and lane_of(tab, 1) == []
-}
-
-test "my days play on while there's no room to save, and are saved once there is" {
-  tab = open_game()
-  tab.set_storage_full(true)
-  player.make_small_day(tab)
-  click_through(tab, ["Go to Ada"])
-  tab.set_storage_full(false)
-  click_through(tab, ["Queue at Photo"])
-  tab.reload()
-  expect text_of(tab, ".briefing bdi, .served") == "A | My day" and use_up(tab, "Undo") == 2
 }
 
 test "a reload goes back to the day or the list that was open, and never to the editor" {

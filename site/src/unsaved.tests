@@ -5,7 +5,8 @@ import ./game/design { Design }
 import ./game/saves { Saves }
 import ./player {
   click_through, lane_of, make_small_day, open_another_tab, open_day, open_game, open_my_days,
-  open_with_days, saved_my_days, saved_progress, standing, text_of, win_monday, win_small_day,
+  open_with_days, saved_my_days, saved_progress, standing, text_of, use_up, win_monday,
+  win_small_day,
 }
 
 with test_tabs
@@ -111,6 +112,49 @@ test "turning the sound off with no room to save that is saved by the next step"
   tab.click("Go to Ada")
   tab.reload()
   expect tab.is_visible("Turn sound on")
+}
+
+test "what there was no room to save outlasts another tab's save of a different day" {
+  (full, other) = (open_game(), open_game())
+  full.set_storage_full(true)
+  click_through(full, ["Go to Ada"])
+  full.set_storage_full(false)
+  open_day(other, :tuesday)
+  click_through(other, ["Go to Cleo"])
+  expect text_of(full, ".passing") == "A"
+}
+
+test "steps that there was no room for are saved once there is" {
+  tab = open_game()
+  tab.set_storage_full(true)
+  tab.click("Go to Ada")
+  tab.set_storage_full(false)
+  open_day(tab, :tuesday)
+  tab.reload()
+  open_day(tab, :monday)
+  expect use_up(tab, "Undo") == 1
+}
+
+test "a tab whose recordings can't be saved doesn't save over another's steps" {
+  (full, other) = (open_game(), open_game())
+  full.set_storage_full(true)
+  click_through(full, ["Go to Ada"])
+  full.set_storage_full(false)
+  click_through(other, ["Go to Bruno"])
+  full.click("Undo")
+  other.reload()
+  expect text_of(other, ".passing") == "B" and use_up(other, "Undo") == 1
+}
+
+test "my days play on while there's no room to save, and are saved once there is" {
+  tab = open_game()
+  tab.set_storage_full(true)
+  make_small_day(tab)
+  click_through(tab, ["Go to Ada"])
+  tab.set_storage_full(false)
+  click_through(tab, ["Queue at Photo"])
+  tab.reload()
+  expect text_of(tab, ".briefing bdi, .served") == "A | My day" and use_up(tab, "Undo") == 2
 }
 
 // Each of two tabs has a day of the week and one of my days to itself.
