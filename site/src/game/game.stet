@@ -55,7 +55,7 @@ pub type Game {
 
 pub fn blank_tapes() -> List<Tape> { List.filled(max_selves, Tape {}) }
 
-// One of the week's days, with nothing to undo.
+// One of the week's days, with nothing to undo. It's how the tests make a game.
 pub fn Game.new(day: Day, take tapes: List<Tape>, you: Int) -> Game {
   claim result.day == :week(day) and result.tapes == tapes and result.you == you
   claim result.history == History {}
