@@ -18,6 +18,30 @@ test "each window's sign says which stamps it needs" {
   ]
 }
 
+test "Monday is won just as README.md shows" {
+  set_time_limit(120s)
+  tab = open_game()
+  clicks = [
+    ("Go to Ada", "0:04"),
+    ("Queue at Photo", "0:18"),
+    ("Queue at Passport", "0:28"),
+    ("Go to Ada", "0:31"),
+    ("End this minute", "0:00"),
+    ("Go to Bruno", "0:04"),
+    ("Queue at Photo", "0:27"),
+    ("Queue at Passport", "0:37"),
+    ("Queue at Visa", "0:47"),
+  ]
+  for (label, time) in clicks {
+    click_through(tab, [label])
+    expect text_of(tab, ".time") == time
+  }
+
+  click_through(tab, ["Go to Bruno"])
+  expect text_of(tab, ".verdict") == "Monday took 2 selves, which is par."
+  expect tab.count(css(".seal .earned")) == 3
+}
+
 test "the clock waits while you think, and runs while you work" {
   tab = open_game()
   wait(2m)
