@@ -22,6 +22,7 @@ test "a tab that was left open doesn't wipe out what has been recorded in anothe
 }
 
 test "a removal shows in another tab, and so does its Undo" {
+  set_time_limit(120s)
   (first, second) = (open_game(), open_game())
   if each(false, true) {
     player.make_small_day(first)
